@@ -1,0 +1,17 @@
+# Notes
+
+## Open questions
+- **Is a wall's slope measured from level or from plumb?** From level, so an upright box is 90.
+- **May the board stand on edge against the fence?** No. Only the four ways to lay it flat are
+  tried, since the saw's limits don't say how tall a board it can take.
+- **The gap depends on the board's size, which the spec doesn't ask for.** It's an option, and
+  100 by 19 mm is assumed without it.
+
+## Rules that must always hold
+1. Boards that I cut as I'm told fit together, to within the tenth of a degree that I can dial.
+2. I'm never given a setting that my saw can't reach.
+3. I'm told that my saw can't make a cut only if it can't, and then I get the closest setting.
+4. I'm only told to turn the board face down if no face-up setting will do.
+5. The gap that I'm quoted for each dial is the gap that I'd get.
+6. A joint with fewer than three sides is refused.
+7. Every angle is rounded to a tenth of a degree, and none reads as negative zero.
