@@ -1,0 +1,22 @@
+// Angles as they're dialed and printed.
+
+// A whole number of tenths of a degree. Unlike a float, it has only one zero.
+pub type Degrees = Decimal(1)
+
+type Nanodegrees = Decimal(9)
+
+// Rounds to the nearest tenth, with ties going away from zero. It rounds to nine places first, so
+// that a true tie such as 11.25 still counts as one when it was computed as 11.249999999999998.
+pub fn rounded(degrees: F64) -> Degrees {
+  fine = Nanodegrees.from_float(degrees, :half_up) else panic("an angle is within a turn")
+  Degrees.from_decimal(fine, :half_up) else panic("fewer places always fit")
+}
+
+// Prints how large an angle is. Its direction is always given in words, and never by a sign.
+pub fn size_text(angle: Degrees) -> Text { "{angle.abs()}°" }
+
+// Prints a dial's position, where a positive angle is to the right.
+pub fn dial_text(angle: Degrees) -> Text {
+  direction = if angle < 0 { " left" } else if angle > 0 { " right" } else { "" }
+  size_text(angle) + direction
+}

@@ -1,0 +1,16 @@
+expect rounded(31.62) == 31.6
+expect rounded(-33.86) == -33.9
+expect rounded(11.249) == 11.2
+
+test "a tie goes away from zero, even after a rounding error" {
+  tie = each(11.25, 11.249999999999998, 11.250000000000002)
+  expect rounded(tie) == 11.3
+  expect rounded(-tie) == -11.3
+}
+
+test "nothing reads as negative zero" {
+  expect dial_text(rounded(each(-0.0, -1e-300, -1e-16, -0.049, 0.0, 0.049))) == "0.0°"
+}
+
+expect dial_text(-0.1) == "0.1° left"
+expect dial_text(45) == "45.0° right"
