@@ -15,3 +15,9 @@
 5. The gap that I'm quoted for each dial is the gap that I'd get.
 6. A joint with fewer than three sides is refused.
 7. Every angle is rounded to a tenth of a degree, and none reads as negative zero.
+
+## Other rules
+- It's the rounded setting that has to be within the limits, so a saw that bevels to 45 can cut
+  45.04. A limit is rounded down to a tenth, and a setting's tie, such as 11.25, away from zero.
+- Of the ways to lay a board that work, face up comes first, and then the top edge at the fence.
+- The closest setting is the one that leaves each dial nearest to the angle that it needs.

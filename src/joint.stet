@@ -24,7 +24,9 @@ pub type End = left | right
 
 // Both dials are 0 for a square cut, and positive to the right as seen from the front of the saw.
 // The miter swings the table's handle that way, and the bevel tilts the top of the blade.
-pub data Setting { miter: Degrees, bevel: Degrees }
+pub data Setting { miter: Dial, bevel: Dial }
+
+pub type Dial = Degrees where -90 <= it <= 90
 
 // A setting before it's rounded, in radians.
 pub data Cut { miter: F64, bevel: F64 }

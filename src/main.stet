@@ -3,9 +3,16 @@ import cli
 import io
 import ./joint { Joint, Sides, Slope, Spring }
 import ./report
+import ./saw { Saw, Travel }
 
 // Works out the miter and bevel settings for a hopper or for crown molding. Angles are in degrees.
-data Options { command: Command }
+data Options {
+  command: Command,
+  // how far the saw miters each way, or one angle for both
+  miter: Travel = Travel { left: 50, right: 50 },
+  // how far it bevels each way, or one angle for both
+  bevel: Travel = Travel { left: 45, right: 0 },
+}
 
 type Command =
   | hopper(Hopper)  // a box or a planter with sloping walls
@@ -22,7 +29,10 @@ data Crown {
   outside: Bool,   // for outside corners, as around a cabinet or a column
 }
 
-Options is cli.Cli { command as "COMMAND" }
+Options is cli.Cli {
+  command as "COMMAND", miter as "--miter LEFT,RIGHT", bevel as "--bevel LEFT,RIGHT"
+}
+
 Hopper is cli.Cli { sides as "--sides N", slope as "--slope DEGREES" }
 Crown is cli.Cli { sides as "--sides N", spring as "--spring DEGREES" }
 
@@ -38,9 +48,8 @@ fn Command.joint(self) -> Joint {
 
 fn main() -> u8 {
   options = cli.read<Options>("miter") catch e { return cli.report(e) }
-  io.write_stdout(report.text(options.command.joint())) catch e {
-    return io.report(3, "miter: output was lost: {e}")
-  }
+  answer = report.new(options.command.joint(), Saw { miter: options.miter, bevel: options.bevel })
+  io.write_stdout(answer.text()) catch e { return io.report(3, "miter: output was lost: {e}") }
 
-  0
+  if answer.is_exact() { 0 } else { 1 }
 }

@@ -11,14 +11,57 @@ fn expect_refusal(arguments: Str, message: Str) {
 test "crown molding in a square room" with scenarios {
   stdout = """
     Crown, inside corners: 4 sides, 38.0° spring angle
+    Saw: miter 50.0° left, 50.0° right; bevel 45.0° left, 0.0° right
 
-    End    Miter        Bevel
-    left   31.6° left   33.9° right
-    right  31.6° right  33.9° left
+    End    Miter        Bevel       Lay the board  At the fence  Keep
+    left   31.6° left   33.9° left  face up        bottom edge   left of blade
+    right  31.6° right  33.9° left  face up        top edge      left of blade
 
     """
   with_tool(() => {
     expect run_command("crown --sides 4 --spring 38") == CommandResult { stdout }
+  })
+}
+
+test "a board is flipped when the saw only reaches that way" with scenarios {
+  stdout = """
+    Hopper, outside face showing: 3 sides, 20.0° slope from level
+    Saw: miter 50.0° left, 60.0° right; bevel 45.0° left, 0.0° right
+
+    End    Miter        Bevel       Lay the board  At the fence  Keep
+    left   58.4° right  17.2° left  face up        top edge      right of blade
+    right  58.4° right  17.2° left  face down      bottom edge   left of blade
+
+    """
+  with_tool(() => {
+    expect run_command("hopper --sides 3 --slope 20 --miter 50,60") == CommandResult { stdout }
+  })
+}
+
+test "a cut that's out of reach says so, and gives the closest" with scenarios {
+  stdout = """
+    Hopper, outside face showing: 3 sides, 90.0° slope from level
+    Saw: miter 50.0° left, 50.0° right; bevel 45.0° left, 0.0° right
+
+    No setting within the saw's limits makes this cut. The closest are:
+    End    Miter  Bevel       Lay the board  At the fence  Keep
+    left   0.0°   45.0° left  face up        top edge      right of blade
+    right  0.0°   45.0° left  face up        bottom edge   right of blade
+
+    Laid that way, the left end needs miter 0.0° and bevel 60.0° left.
+    Laid that way, the right end needs miter 0.0° and bevel 60.0° left.
+
+    """
+  with_tool(() => {
+    expect run_command("hopper --sides 3 --slope 90") == CommandResult { exit_code: 1, stdout }
+  })
+}
+
+test "an impossible limit is refused" with scenarios {
+  with_tool(() => {
+    rule = "has to be LEFT,RIGHT or one angle for both, each from 0 to 90"
+    expect_refusal("crown --sides 4 --spring 38 --miter 91", "--miter {rule}")
+    expect_refusal("crown --sides 4 --spring 38 --bevel 45,-1", "--bevel {rule}")
   })
 }
 

@@ -1,17 +1,34 @@
-// Words the answer.
+// Plans both ends of a board, and words the answer.
 import unicode
 import ./angle { dial_text, size_text }
 import ./joint { End, Joint }
+import ./saw { Plan, Saw, Travel, reaches }
 
-pub fn text(corner: Joint) -> Text {
-  var rows: List<List<Text>> = [["End", "Miter", "Bevel"]]
-  for end in End.all {
-    setting = corner.setting(end)
-    rows.push([end.name, dial_text(setting.miter), dial_text(setting.bevel)])
+pub type Report { corner: Joint, saw: Saw, left: Plan, right: Plan }
+  // Whatever is printed as a setting is one that the saw reaches.
+  claim reaches(@saw, @left.dialed) and reaches(@saw, @right.dialed)
+
+pub fn new(corner: Joint, tool: Saw) -> Report {
+  left = tool.plan(corner.setting(:left))
+  right = tool.plan(corner.setting(:right))
+  Report { corner, saw: tool, left, right }
+}
+
+pub fn Report.is_exact(self) -> Bool { @left.is_exact() and @right.is_exact() }
+
+pub fn Report.text(self) -> Text {
+  var sections: List<Text> = [joint_line(@corner) + saw_line(@saw)]
+  if @is_exact() {
+    sections.push(@settings_table())
+  } else {
+    sections.push(out_of_reach + @settings_table())
+    sections.push(needed_line(:left, @left) + needed_line(:right, @right))
   }
 
-  joint_line(corner) + "\n" + unicode.format_table(rows, [])
+  sections.join("\n")
 }
+
+const out_of_reach = "No setting within the saw's limits makes this cut. The closest are:\n"
 
 fn joint_line(corner: Joint) -> Text {
   (name, degrees, measure) = match corner.shape {
@@ -21,4 +38,34 @@ fn joint_line(corner: Joint) -> Text {
   }
 
   "{name}: {corner.sides} sides, {size_text(angle.rounded(degrees))} {measure}\n"
+}
+
+fn saw_line(tool: Saw) -> Text {
+  "Saw: miter {travel_text(tool.miter)}; bevel {travel_text(tool.bevel)}\n"
+}
+
+fn travel_text(travel: Travel) -> Text {
+  "{size_text(travel.left)} left, {size_text(travel.right)} right"
+}
+
+fn Report.settings_table(self) -> Text {
+  heading: List<Text> = ["End", "Miter", "Bevel", "Lay the board", "At the fence", "Keep"]
+  unicode.format_table([heading, settings_row(:left, @left), settings_row(:right, @right)], [])
+}
+
+fn settings_row(end: End, plan: Plan) -> List<Text> {
+  [
+    end.name,
+    dial_text(plan.dialed.miter),
+    dial_text(plan.dialed.bevel),
+    if plan.placement.is_flipped { "face down" } else { "face up" },
+    if plan.placement.has_top_at_fence { "top edge" } else { "bottom edge" },
+    "{plan.placement.kept_side(end).name} of blade",
+  ]
+}
+
+fn needed_line(end: End, plan: Plan) -> Text {
+  miter = dial_text(plan.needed.miter)
+  bevel = dial_text(plan.needed.bevel)
+  "Laid that way, the {end.name} end needs miter {miter} and bevel {bevel}.\n"
 }

@@ -1,0 +1,116 @@
+// A saw's limits, and the choice of how to lay a board on it.
+import ./angle { Degrees }
+import ./joint { Dial, End, Setting }
+
+pub type Limit = Degrees where 0 <= it <= 90
+
+// How far a dial turns each way from square.
+pub data Travel { left: Limit, right: Limit }
+
+pub data Saw { miter: Travel, bevel: Travel }
+
+pub Travel is Shown {
+  fn text(self) -> Text { "{@left},{@right}" }
+}
+
+pub Travel is FromText {
+  misfit = "has to be LEFT,RIGHT or one angle for both, each from 0 to 90"
+
+  fn read(text: Str) -> Travel? {
+    (left, right) = text.cut(',')
+    Travel { left: try read_limit(left), right: try read_limit(right else left) }
+  }
+}
+
+// Settings are whole tenths, so rounding a limit down neither loses one nor lets one past it.
+fn read_limit(text: Str) -> Limit? {
+  degrees = try text.to_float()
+  if not (0.0 <= degrees <= 90.0) { return none }
+  Limit.of(try Degrees.from_float(degrees, :down))
+}
+
+// The ways to lay a board flat, from the most to the least wanted. Each but the first is a half
+// turn of the board, which reverses one or both of the dials, and may swap the board's ends.
+pub table Placement | is_flipped: Bool | has_top_at_fence: Bool {
+  face_up           | false            | true
+  face_up_turned    | false            | false
+  face_down         | true             | true
+  face_down_turned  | true             | false
+}
+
+// Returns the setting that makes the same cut as `face_up`, once the board is laid this way.
+pub fn Placement.equivalent(self, face_up: Setting) -> Setting {
+  Setting {
+    miter: if @is_flipped { -face_up.miter } else { face_up.miter },
+    bevel: if @has_top_at_fence { face_up.bevel } else { -face_up.bevel },
+  }
+}
+
+// Returns which side of the blade the board lies on while this end is cut.
+pub fn Placement.kept_side(self, end: End) -> Side {
+  are_ends_swapped = @is_flipped == @has_top_at_fence
+  if (end == :right) != are_ends_swapped { :left } else { :right }
+}
+
+pub type Side = left | right
+
+// How to cut one end. `dialed` is as close as the saw gets to `needed`.
+pub data Plan { placement: Placement, needed: Setting, dialed: Setting }
+
+pub fn Plan.is_exact(self) -> Bool { @dialed == @needed }
+
+fn Plan.shortfall(self) -> Degrees {
+  (@needed.miter - @dialed.miter).abs() + (@needed.bevel - @dialed.bevel).abs()
+}
+
+fn Travel.nearest(self, wanted: Dial) -> Dial { wanted.clamp(-@left, @right) }
+
+fn Saw.plan_for(self, placement: Placement, face_up: Setting) -> Plan {
+  needed = placement.equivalent(face_up)
+  dialed = Setting { miter: @miter.nearest(needed.miter), bevel: @bevel.nearest(needed.bevel) }
+  Plan { placement, needed, dialed }
+}
+
+// Chooses how to make the cut that `face_up` makes. Of equally close plans, it takes the first.
+pub fn Saw.plan(self, face_up: Setting) -> Plan {
+  // The saw reaches the setting that's given, and `needed` is the same cut as was asked for.
+  claim reaches(self, result.dialed)
+  claim result.needed == result.placement.equivalent(face_up)
+
+  // It gives up only if no way of laying the board would do.
+  claim result.is_exact() == any way: Placement { reaches(self, way.equivalent(face_up)) }
+
+  // The board goes face down only if no face-up way would do.
+  claim every way: Placement {
+    if not way.is_flipped and reaches(self, way.equivalent(face_up)) {
+      not result.placement.is_flipped
+    }
+  }
+
+  // Nothing that the saw can do is closer on either dial, however the board is laid.
+  claim every way: Placement {
+    every other: Setting {
+      if reaches(self, other) { is_as_close(result, way.equivalent(face_up), other) }
+    }
+  }
+
+  var best = @plan_for(:face_up, face_up)
+  for placement in Placement.all {
+    plan = @plan_for(placement, face_up)
+    if plan.shortfall() < best.shortfall() { best = plan }
+  }
+
+  best
+}
+
+pub spec fn reaches(saw: Saw, setting: Setting) -> Bool {
+  -saw.miter.left <= setting.miter <= saw.miter.right
+    and -saw.bevel.left <= setting.bevel <= saw.bevel.right
+}
+
+spec fn distance(a: Degrees, b: Degrees) -> Int { max(a.units - b.units, b.units - a.units) }
+
+spec fn is_as_close(plan: Plan, needed: Setting, dialed: Setting) -> Bool {
+  distance(plan.needed.miter, plan.dialed.miter) <= distance(needed.miter, dialed.miter)
+    and distance(plan.needed.bevel, plan.dialed.bevel) <= distance(needed.bevel, dialed.bevel)
+}

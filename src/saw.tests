@@ -1,0 +1,49 @@
+import ./joint { Joint }
+
+const single_bevel = Saw {
+  miter: Travel { left: 50, right: 50 },
+  bevel: Travel { left: 45, right: 0 },
+}
+
+expect Travel.read("50") == Travel { left: 50, right: 50 }
+expect Travel.read("22.5,0") == Travel { left: 22.5, right: 0 }
+expect Travel.read("33.89,33.9") == Travel { left: 33.8, right: 33.9 }
+
+test "a limit that makes no sense is refused" {
+  expect Travel.read(each("", "45,", ",45", "1,2,3", "-0.01", "90.01", "nan", "inf", "x")) is none
+}
+
+// This is the chart in the manual of a saw that only bevels to the left.
+test "crown molding is laid as a saw's manual says" {
+  (shape, end, placement, miter, side) = each(
+    (joint.Shape.inside_crown(38.0), End.right, Placement.face_up, Degrees.units(316), Side.left),
+    (:inside_crown(38.0), :left, :face_up_turned, -31.6, :left),
+    (:outside_crown(38.0), :right, :face_up_turned, -31.6, :right),
+    (:outside_crown(38.0), :left, :face_up, 31.6, :right),
+  )
+  setting = Setting { miter, bevel: -33.9 }
+  plan = single_bevel.plan(Joint { sides: 4, shape }.setting(end))
+  expect plan == Plan { placement, needed: setting, dialed: setting }
+  expect placement.kept_side(end) == side
+}
+
+test "a setting right at the limit is reached, and a tenth more isn't" {
+  expect single_bevel.plan(Setting { miter: 50, bevel: -45 }).is_exact()
+  expect not single_bevel.plan(Setting { miter: 50.1, bevel: -45 }).is_exact()
+  expect not single_bevel.plan(Setting { miter: 50, bevel: -45.1 }).is_exact()
+}
+
+test "the board is flipped to use the miter's longer side" {
+  saw = Saw { ..single_bevel, miter: Travel { left: 50, right: 60 } }
+  setting = Setting { miter: 60, bevel: -10 }
+  expect saw.plan(Setting { miter: -60, bevel: -10 })
+    == Plan { placement: :face_down, needed: setting, dialed: setting }
+}
+
+test "a cut that's out of reach gets the closest setting" {
+  expect single_bevel.plan(Setting { miter: 5, bevel: 59 }) == Plan {
+    placement: :face_up_turned,
+    needed: Setting { miter: 5, bevel: -59 },
+    dialed: Setting { miter: 5, bevel: -45 },
+  }
+}
