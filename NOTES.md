@@ -21,3 +21,6 @@
   45.04. A limit is rounded down to a tenth, and a setting's tie, such as 11.25, away from zero.
 - Of the ways to lay a board that work, face up comes first, and then the top edge at the fence.
 - The closest setting is the one that leaves each dial nearest to the angle that it needs.
+- The gap is the widest opening when both boards are cut with the same error, held at their proper
+  angles and pushed together. It's worked out at the true cut, even if the saw can't reach that.
+- A dial is said to matter most only if its gap is over 5% wider than the other's.

@@ -1,6 +1,7 @@
 // Reads a joint from the command line, and prints how to cut it.
 import cli
 import io
+import ./board { Board }
 import ./joint { Joint, Sides, Slope, Spring }
 import ./report
 import ./saw { Saw, Travel }
@@ -12,6 +13,8 @@ data Options {
   miter: Travel = Travel { left: 50, right: 50 },
   // how far it bevels each way, or one angle for both
   bevel: Travel = Travel { left: 45, right: 0 },
+  // the board's width and thickness, in mm or in, for working out the gap
+  board: Board = Board { width: 100, thickness: 19, unit: :millimeters },
 }
 
 type Command =
@@ -30,7 +33,10 @@ data Crown {
 }
 
 Options is cli.Cli {
-  command as "COMMAND", miter as "--miter LEFT,RIGHT", bevel as "--bevel LEFT,RIGHT"
+  command as "COMMAND",
+  miter as "--miter LEFT,RIGHT",
+  bevel as "--bevel LEFT,RIGHT",
+  board as "--board SIZE"
 }
 
 Hopper is cli.Cli { sides as "--sides N", slope as "--slope DEGREES" }
@@ -48,7 +54,8 @@ fn Command.joint(self) -> Joint {
 
 fn main() -> u8 {
   options = cli.read<Options>("miter") catch e { return cli.report(e) }
-  answer = report.new(options.command.joint(), Saw { miter: options.miter, bevel: options.bevel })
+  tool = Saw { miter: options.miter, bevel: options.bevel }
+  answer = report.new(options.command.joint(), tool, options.board)
   io.write_stdout(answer.text()) catch e { return io.report(3, "miter: output was lost: {e}") }
 
   if answer.is_exact() { 0 } else { 1 }

@@ -17,6 +17,11 @@ test "crown molding in a square room" with scenarios {
     left   31.6° left   33.9° left  face up        bottom edge   left of blade
     right  31.6° right  33.9° left  face up        top edge      left of blade
 
+    For each 0.1° that a dial is off, the gap between two 100x19mm boards widens by:
+      miter  0.363 mm
+      bevel  0.080 mm
+    The miter matters most.
+
     """
   with_tool(() => {
     expect run_command("crown --sides 4 --spring 38") == CommandResult { stdout }
@@ -32,9 +37,15 @@ test "a board is flipped when the saw only reaches that way" with scenarios {
     left   58.4° right  17.2° left  face up        top edge      right of blade
     right  58.4° right  17.2° left  face down      bottom edge   left of blade
 
+    For each 0.1° that a dial is off, the gap between two 5.5x0.75in boards widens by:
+      miter  0.0363 in
+      bevel  0.0027 in
+    The miter matters most.
+
     """
   with_tool(() => {
-    expect run_command("hopper --sides 3 --slope 20 --miter 50,60") == CommandResult { stdout }
+    expect run_command("hopper --sides 3 --slope 20 --miter 50,60 --board 5.5x0.75in")
+      == CommandResult { stdout }
   })
 }
 
@@ -51,9 +62,15 @@ test "a cut that's out of reach says so, and gives the closest" with scenarios {
     Laid that way, the left end needs miter 0.0° and bevel 60.0° left.
     Laid that way, the right end needs miter 0.0° and bevel 60.0° left.
 
+    For each 0.1° that a dial is off, the gap between two 40x40mm boards widens by:
+      miter  0.070 mm
+      bevel  0.279 mm
+    The bevel matters most.
+
     """
   with_tool(() => {
-    expect run_command("hopper --sides 3 --slope 90") == CommandResult { exit_code: 1, stdout }
+    expect run_command("hopper --sides 3 --slope 90 --board 40x40mm")
+      == CommandResult { exit_code: 1, stdout }
   })
 }
 

@@ -1,17 +1,19 @@
 // Plans both ends of a board, and words the answer.
 import unicode
 import ./angle { dial_text, size_text }
+import ./board { Board }
+import ./gap { Sensitivity }
 import ./joint { End, Joint }
 import ./saw { Plan, Saw, Travel, reaches }
 
-pub type Report { corner: Joint, saw: Saw, left: Plan, right: Plan }
+pub type Report { corner: Joint, saw: Saw, stock: Board, left: Plan, right: Plan }
   // Whatever is printed as a setting is one that the saw reaches.
   claim reaches(@saw, @left.dialed) and reaches(@saw, @right.dialed)
 
-pub fn new(corner: Joint, tool: Saw) -> Report {
+pub fn new(corner: Joint, tool: Saw, stock: Board) -> Report {
   left = tool.plan(corner.setting(:left))
   right = tool.plan(corner.setting(:right))
-  Report { corner, saw: tool, left, right }
+  Report { corner, saw: tool, stock, left, right }
 }
 
 pub fn Report.is_exact(self) -> Bool { @left.is_exact() and @right.is_exact() }
@@ -25,6 +27,7 @@ pub fn Report.text(self) -> Text {
     sections.push(needed_line(:left, @left) + needed_line(:right, @right))
   }
 
+  sections.push(@sensitivity_lines())
   sections.join("\n")
 }
 
@@ -68,4 +71,26 @@ fn needed_line(end: End, plan: Plan) -> Text {
   miter = dial_text(plan.needed.miter)
   bevel = dial_text(plan.needed.bevel)
   "Laid that way, the {end.name} end needs miter {miter} and bevel {bevel}.\n"
+}
+
+fn Report.sensitivity_lines(self) -> Text {
+  rates = gap.sensitivity(@stock, @corner.exact_cut())
+  """
+    For each 0.1° that a dial is off, the gap between two {@stock} boards widens by:
+      miter  {@gap_text(rates.miter)}
+      bevel  {@gap_text(rates.bevel)}
+    {verdict(rates)}
+
+    """
+}
+
+fn Report.gap_text(self, width: F64) -> Text {
+  "{width.to_fixed(@stock.unit.gap_places)} {@stock.unit.suffix}"
+}
+
+// One dial is only singled out if it's ahead by more than a twentieth.
+fn verdict(rates: Sensitivity) -> Str {
+  if rates.miter > 1.05 * rates.bevel { return "The miter matters most." }
+  if rates.bevel > 1.05 * rates.miter { return "The bevel matters most." }
+  "Both dials matter about equally."
 }

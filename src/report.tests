@@ -2,6 +2,8 @@
 // model uses nothing of the program's but its text.
 import vectors { Vec3, vec3 }
 
+const plank = Board { width: 100, thickness: 19, unit: :millimeters }
+
 data Instructions {
   miter: F64,
   bevel: F64,
@@ -65,7 +67,7 @@ fn misfit(corner: Joint, end: End, sawn: Vec3<F64>) -> F64 {
 }
 
 fn expect_honest_report(corner: Joint, tool: Saw) {
-  text = new(corner, tool).text()
+  text = new(corner, tool, plank).text()
   expect not text.contains("-")
 
   for end in End.all {
@@ -102,9 +104,13 @@ test "they fit however the board has to be laid" {
       ]
       for shape in shapes {
         corner = Joint { sides, shape }
-        expect new(corner, tool).is_exact()
+        expect new(corner, tool, plank).is_exact()
         expect_honest_report(corner, tool)
       }
     }
   }
 }
+
+expect verdict(Sensitivity { miter: 0.3, bevel: 0.1 }) == "The miter matters most."
+expect verdict(Sensitivity { miter: 0.1, bevel: 0.3 }) == "The bevel matters most."
+expect verdict(Sensitivity { miter: 0.102, bevel: 0.1 }) == "Both dials matter about equally."

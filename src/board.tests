@@ -1,0 +1,8 @@
+expect Board.read("140x19mm") == Board { width: 140, thickness: 19, unit: :millimeters }
+expect Board.read("5.5x0.75in") == Board { width: 5.5, thickness: 0.75, unit: :inches }
+
+test "a size that makes no sense is refused" {
+  expect Board.read(each("", "mm", "140x19", "140mm", "0x19mm", "140x-1mm", "1x2x3in")) is none
+}
+
+test "a size reads back as it's printed" (board: Board) { expect Board.read("{board}") == board }
