@@ -13,10 +13,16 @@ pub fn rounded(degrees: F64) -> Degrees {
 }
 
 // Prints how large an angle is. Its direction is always given in words, and never by a sign.
-pub fn size_text(angle: Degrees) -> Text { "{angle.abs()}°" }
+pub fn size_text(angle: Degrees) -> Text {
+  claim not result.has('-')
+
+  "{angle.abs()}°"
+}
 
 // Prints a dial's position, where a positive angle is to the right.
 pub fn dial_text(angle: Degrees) -> Text {
+  claim if angle == 0 { result == "0.0°" }
+
   direction = if angle < 0 { " left" } else if angle > 0 { " right" } else { "" }
   size_text(angle) + direction
 }
