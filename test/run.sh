@@ -1,0 +1,31 @@
+#!/bin/sh
+# Tests the output and exit codes of the built program, $PROGRAM. It runs in an empty folder.
+set -eu
+
+# Takes an exit code, a line that has to be printed, and then the program's arguments.
+check() {
+  wanted_code=$1
+  wanted_line=$2
+  shift 2
+  code=0
+  "$PROGRAM" "$@" > printed 2>&1 || code=$?
+  if [ "$code" != "$wanted_code" ] || ! grep -qxF -- "$wanted_line" printed; then
+    echo "$*: wanted exit code $wanted_code and '$wanted_line', but got $code and:"
+    cat printed
+    exit 1
+  fi
+}
+
+check 0 'right  31.6° right  33.9° left  face up        top edge      left of blade' \
+  crown --sides 4 --spring 38
+check 0 'right  31.6° left   33.9° left  face up        bottom edge   right of blade' \
+  crown --sides 4 --spring 38 --outside
+check 1 "No setting within the saw's limits makes this cut. The closest are:" \
+  hopper --sides 3 --slope 90
+check 2 'miter: --sides: a joint needs at least 3 sides (see --help)' \
+  hopper --sides 2 --slope 60
+
+# The most sides and the largest board that can be given.
+check 0 'left   0.0°   0.0°   face up        top edge      right of blade' \
+  hopper --sides 9223372036854775807 --slope 180 --miter 90 --bevel 90 \
+  --board 9223372036x9223372036mm
