@@ -28,6 +28,26 @@ test "crown molding in a square room" with scenarios {
   })
 }
 
+test "crown molding around a cabinet" with scenarios {
+  stdout = """
+    Crown, outside corners: 4 sides, 38.0° spring angle
+    Saw: miter 50.0° left, 50.0° right; bevel 45.0° left, 0.0° right
+
+    End    Miter        Bevel       Lay the board  At the fence  Keep
+    left   31.6° right  33.9° left  face up        top edge      right of blade
+    right  31.6° left   33.9° left  face up        bottom edge   right of blade
+
+    For each 0.1° that a dial is off, the gap between two 100x19mm boards widens by:
+      miter  0.363 mm
+      bevel  0.080 mm
+    The miter matters most.
+
+    """
+  with_tool(() => {
+    expect run_command("crown --sides 4 --spring 38 --outside") == CommandResult { stdout }
+  })
+}
+
 test "a board is flipped when the saw only reaches that way" with scenarios {
   stdout = """
     Hopper, outside face showing: 3 sides, 20.0° slope from level
@@ -70,6 +90,31 @@ test "a cut that's out of reach says so, and gives the closest" with scenarios {
     """
   with_tool(() => {
     expect run_command("hopper --sides 3 --slope 90 --board 40x40mm")
+      == CommandResult { exit_code: 1, stdout }
+  })
+}
+
+test "each end of a cut that's out of reach is told its own angles" with scenarios {
+  stdout = """
+    Hopper, outside face showing: 3 sides, 60.0° slope from level
+    Saw: miter 50.0° left, 50.0° right; bevel 45.0° left, 45.0° right
+
+    No setting within the saw's limits makes this cut. The closest are:
+    End    Miter        Bevel        Lay the board  At the fence  Keep
+    left   40.9° right  45.0° left   face up        top edge      right of blade
+    right  40.9° left   45.0° right  face up        top edge      left of blade
+
+    Laid that way, the left end needs miter 40.9° right and bevel 48.6° left.
+    Laid that way, the right end needs miter 40.9° left and bevel 48.6° right.
+
+    For each 0.1° that a dial is off, the gap between two 100x19mm boards widens by:
+      miter  0.349 mm
+      bevel  0.100 mm
+    The miter matters most.
+
+    """
+  with_tool(() => {
+    expect run_command("hopper --sides 3 --slope 60 --bevel 45")
       == CommandResult { exit_code: 1, stdout }
   })
 }
