@@ -94,6 +94,15 @@ pub fn Saw.plan(self, face_up: Setting) -> Plan {
     }
   }
 
+  // Every way of laying the board that's preferred would leave a dial further off.
+  claim every way: Placement {
+    every other: Setting {
+      if is_preferred(way, result.placement) and reaches(self, other) {
+        is_closer(result, way.equivalent(face_up), other)
+      }
+    }
+  }
+
   var best = @plan_for(:face_up, face_up)
   for placement in Placement.all {
     plan = @plan_for(placement, face_up)
@@ -108,9 +117,20 @@ pub spec fn reaches(saw: Saw, setting: Setting) -> Bool {
     and -saw.bevel.left <= setting.bevel <= saw.bevel.right
 }
 
+// Face up comes first, and then the top edge at the fence. This doesn't go by the table's order.
+spec fn is_preferred(way: Placement, other: Placement) -> Bool {
+  if way.is_flipped != other.is_flipped { return other.is_flipped }
+  way.has_top_at_fence and not other.has_top_at_fence
+}
+
 spec fn distance(a: Degrees, b: Degrees) -> Int { max(a.units - b.units, b.units - a.units) }
 
 spec fn is_as_close(plan: Plan, needed: Setting, dialed: Setting) -> Bool {
   distance(plan.needed.miter, plan.dialed.miter) <= distance(needed.miter, dialed.miter)
     and distance(plan.needed.bevel, plan.dialed.bevel) <= distance(needed.bevel, dialed.bevel)
+}
+
+spec fn is_closer(plan: Plan, needed: Setting, dialed: Setting) -> Bool {
+  distance(plan.needed.miter, plan.dialed.miter) < distance(needed.miter, dialed.miter)
+    or distance(plan.needed.bevel, plan.dialed.bevel) < distance(needed.bevel, dialed.bevel)
 }

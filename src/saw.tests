@@ -40,6 +40,12 @@ test "the board is flipped to use the miter's longer side" {
     == Plan { placement: :face_down, needed: setting, dialed: setting }
 }
 
+test "when both edges would do, the top edge goes at the fence" {
+  saw = Saw { miter: Travel { left: 50, right: 60 }, bevel: Travel { left: 45, right: 45 } }
+  expect saw.plan(Setting { miter: 60, bevel: -10 }).placement == :face_up
+  expect saw.plan(Setting { miter: -60, bevel: -10 }).placement == :face_down
+}
+
 test "a cut that's out of reach gets the closest setting" {
   expect single_bevel.plan(Setting { miter: 5, bevel: 59 }) == Plan {
     placement: :face_up_turned,
