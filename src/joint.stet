@@ -4,6 +4,7 @@
 // x runs along it to the right, y across it toward the fence, and z up through its thickness.
 import extra/space { Quat }
 import ./angle { Degrees }
+import ./model { is_mirror_image, sawn_surface }
 
 pub type Sides = Int where it >= 3, "a joint needs at least 3 sides"
 
@@ -63,5 +64,14 @@ pub fn Joint.setting(self, end: End) -> Setting {
   match end {
     :right => Setting { miter, bevel }
     :left => Setting { miter: -miter, bevel: -bevel }
+  }
+}
+
+// A board's two ends are mirror images, so each meets the other end of the next board.
+pub proof fn ends_mirror_each_other(joint: Joint) {
+  claim if joint.setting(:left) returns left {
+    if joint.setting(:right) returns right {
+      is_mirror_image(sawn_surface(:face_up, :right, left), sawn_surface(:face_up, :left, right))
+    }
   }
 }

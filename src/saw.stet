@@ -1,6 +1,7 @@
 // A saw's limits, and the choice of how to lay a board on it.
 import ./angle { Degrees }
 import ./joint { Dial, End, Setting }
+import ./model { is_same_cut, sawn_surface }
 
 pub type Limit = Degrees where 0 <= it <= 90
 
@@ -40,6 +41,9 @@ pub table Placement | is_flipped: Bool | has_top_at_fence: Bool {
 
 // Returns the setting that makes the same cut as `face_up`, once the board is laid this way.
 pub fn Placement.equivalent(self, face_up: Setting) -> Setting {
+  // This setting makes that cut, and no other does.
+  claim every setting: Setting { is_same_cut(self, setting, face_up) == (setting == result) }
+
   Setting {
     miter: if @is_flipped { -face_up.miter } else { face_up.miter },
     bevel: if @has_top_at_fence { face_up.bevel } else { -face_up.bevel },
@@ -48,8 +52,25 @@ pub fn Placement.equivalent(self, face_up: Setting) -> Setting {
 
 // Returns which side of the blade the board lies on while this end is cut.
 pub fn Placement.kept_side(self, end: End) -> Side {
+  // The piece that's kept has the cut on the end that was meant, so it isn't the offcut.
+  claim every setting: Setting {
+    (sawn_surface(self, result, setting).x > 0) == (end == :right)
+  }
+
   are_ends_swapped = @is_flipped == @has_top_at_fence
   if (end == :right) != are_ends_swapped { :left } else { :right }
+}
+
+// The model takes `face_up` to be the way that `Joint.setting` is worked out for.
+claim not Placement.face_up.is_flipped and Placement.face_up.has_top_at_fence
+
+// No way to lay a board flat is missing.
+claim every is_flipped: Bool {
+  every has_top_at_fence: Bool {
+    any way: Placement {
+      way.is_flipped == is_flipped and way.has_top_at_fence == has_top_at_fence
+    }
+  }
 }
 
 pub type Side = left | right
@@ -57,7 +78,11 @@ pub type Side = left | right
 // How to cut one end. `dialed` is as close as the saw gets to `needed`.
 pub data Plan { placement: Placement, needed: Setting, dialed: Setting }
 
-pub fn Plan.is_exact(self) -> Bool { @dialed == @needed }
+pub fn Plan.is_exact(self) -> Bool {
+  claim result == (@dialed.miter == @needed.miter and @dialed.bevel == @needed.bevel)
+
+  @dialed == @needed
+}
 
 fn Plan.shortfall(self) -> Degrees {
   (@needed.miter - @dialed.miter).abs() + (@needed.bevel - @dialed.bevel).abs()
