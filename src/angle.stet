@@ -15,6 +15,8 @@ pub fn rounded(degrees: F64) -> Degrees {
 // Prints how large an angle is. Its direction is always given in words, and never by a sign.
 pub fn size_text(angle: Degrees) -> Text {
   claim not result.has('-')
+  spec tenths = max(angle.units, -angle.units)
+  claim result == signed_decimal(tenths / 10) + "." + signed_decimal(tenths % 10) + "°"
 
   "{angle.abs()}°"
 }
@@ -22,6 +24,8 @@ pub fn size_text(angle: Degrees) -> Text {
 // Prints a dial's position, where a positive angle is to the right.
 pub fn dial_text(angle: Degrees) -> Text {
   claim if angle == 0 { result == "0.0°" }
+  claim if angle < 0 { result == size_text(angle) + " left" }
+  claim if angle > 0 { result == size_text(angle) + " right" }
 
   direction = if angle < 0 { " left" } else if angle > 0 { " right" } else { "" }
   size_text(angle) + direction
