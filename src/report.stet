@@ -3,20 +3,46 @@ import unicode
 import ./angle { dial_text, size_text }
 import ./board { Board }
 import ./gap { Sensitivity }
-import ./joint { End, Joint }
-import ./saw { Plan, Saw, Travel, reaches }
+import ./joint { End, Joint, Setting }
+import ./model { is_same_cut }
+import ./saw { Placement, Plan, Saw, Travel, reaches }
 
 pub type Report { corner: Joint, saw: Saw, stock: Board, left: Plan, right: Plan }
   // Whatever is printed as a setting is one that the saw reaches.
   claim reaches(@saw, @left.dialed) and reaches(@saw, @right.dialed)
+  // Each end has the plan for its own cut.
+  claim if @corner.setting(:left) returns cut { @left == @saw.plan(cut) }
+  claim if @corner.setting(:right) returns cut { @right == @saw.plan(cut) }
 
 pub fn new(corner: Joint, tool: Saw, stock: Board) -> Report {
+  claim identical(result.corner, corner) and result.saw == tool and result.stock == stock
+
   left = tool.plan(corner.setting(:left))
   right = tool.plan(corner.setting(:right))
   Report { corner, saw: tool, stock, left, right }
 }
 
-pub fn Report.is_exact(self) -> Bool { @left.is_exact() and @right.is_exact() }
+fn Report.plan(self, end: End) -> Plan {
+  claim if @corner.setting(end) returns cut { result == @saw.plan(cut) }
+
+  match end {
+    :left => @left
+    :right => @right
+  }
+}
+
+pub fn Report.is_exact(self) -> Bool {
+  // What holds for the whole board holds for each end, so neither is wrongly called out of reach.
+  claim every end: End {
+    if @corner.setting(end) returns cut {
+      result == any way: Placement {
+        any setting: Setting { reaches(@saw, setting) and is_same_cut(way, setting, cut) }
+      }
+    }
+  }
+
+  @left.is_exact() and @right.is_exact()
+}
 
 pub fn Report.text(self) -> Text {
   var sections: List<Text> = [joint_line(@corner) + saw_line(@saw)]
@@ -24,7 +50,7 @@ pub fn Report.text(self) -> Text {
     sections.push(@settings_table())
   } else {
     sections.push(out_of_reach + @settings_table())
-    sections.push(needed_line(:left, @left) + needed_line(:right, @right))
+    sections.push(@needed_line(:left) + @needed_line(:right))
   }
 
   sections.push(@sensitivity_lines())
@@ -53,10 +79,11 @@ fn travel_text(travel: Travel) -> Text {
 
 fn Report.settings_table(self) -> Text {
   heading: List<Text> = ["End", "Miter", "Bevel", "Lay the board", "At the fence", "Keep"]
-  unicode.format_table([heading, settings_row(:left, @left), settings_row(:right, @right)], [])
+  unicode.format_table([heading, @settings_row(:left), @settings_row(:right)], [])
 }
 
-fn settings_row(end: End, plan: Plan) -> List<Text> {
+fn Report.settings_row(self, end: End) -> List<Text> {
+  plan = @plan(end)
   [
     end.name,
     dial_text(plan.dialed.miter),
@@ -67,7 +94,8 @@ fn settings_row(end: End, plan: Plan) -> List<Text> {
   ]
 }
 
-fn needed_line(end: End, plan: Plan) -> Text {
+fn Report.needed_line(self, end: End) -> Text {
+  plan = @plan(end)
   miter = dial_text(plan.needed.miter)
   bevel = dial_text(plan.needed.bevel)
   "Laid that way, the {end.name} end needs miter {miter} and bevel {bevel}.\n"
