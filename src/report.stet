@@ -4,7 +4,7 @@ import ./angle { dial_text, size_text }
 import ./board { Board }
 import ./gap { Sensitivity }
 import ./joint { End, Joint, Setting }
-import ./model { is_same_cut }
+import ./model { is_same_cut, sawn_surface }
 import ./saw { Placement, Plan, Saw, Travel, reaches }
 
 pub type Report { corner: Joint, saw: Saw, stock: Board, left: Plan, right: Plan }
@@ -83,6 +83,16 @@ fn Report.settings_table(self) -> Text {
 }
 
 fn Report.settings_row(self, end: End) -> List<Text> {
+  claim result.size == 6 and result[0] == end_word(end)
+  claim result[1] == dial_text(@plan(end).dialed.miter)
+  claim result[2] == dial_text(@plan(end).dialed.bevel)
+  claim result[3] == if @plan(end).placement.is_flipped { "face down" } else { "face up" }
+  claim result[4] == if @plan(end).placement.has_top_at_fence { "top edge" } else { "bottom edge" }
+
+  // The row says to keep the piece that has the cut on this end.
+  claim result[5]
+    == if is_kept_on_left(@plan(end), end) { "left of blade" } else { "right of blade" }
+
   plan = @plan(end)
   [
     end.name,
@@ -95,6 +105,10 @@ fn Report.settings_row(self, end: End) -> List<Text> {
 }
 
 fn Report.needed_line(self, end: End) -> Text {
+  spec needed = @plan(end).needed
+  spec angles = "miter " + dial_text(needed.miter) + " and bevel " + dial_text(needed.bevel)
+  claim result == "Laid that way, the " + end_word(end) + " end needs " + angles + ".\n"
+
   plan = @plan(end)
   miter = dial_text(plan.needed.miter)
   bevel = dial_text(plan.needed.bevel)
@@ -121,4 +135,12 @@ fn verdict(rates: Sensitivity) -> Str {
   if rates.miter > 1.05 * rates.bevel { return "The miter matters most." }
   if rates.bevel > 1.05 * rates.miter { return "The bevel matters most." }
   "Both dials matter about equally."
+}
+
+spec fn end_word(end: End) -> [u8] {
+  if end == :left { "left" } else { "right" }
+}
+
+spec fn is_kept_on_left(plan: Plan, end: End) -> Bool {
+  (sawn_surface(plan.placement, :left, plan.dialed).x > 0) == (end == :right)
 }
