@@ -31,10 +31,29 @@ fn read_instructions(text: Str, end: End) -> Instructions {
   }
 }
 
+// Returns the end's row with the angles that it's said to need, if the text has such a line.
+fn read_needed(text: Str, end: End) -> Instructions? {
+  (_, rest) = text.cut_text("Laid that way, the {end.name} end needs miter ")
+  (angles, _) = (try rest).cut_text(".\n")
+  (miter, bevel) = angles.cut_text(" and bevel ")
+  Instructions {
+    ..read_instructions(text, end),
+    miter: read_dial(miter),
+    bevel: read_dial(try bevel),
+  }
+}
+
+// Returns where the board's right end, its top edge and its face point as it lies on the saw. There
+// x is to the right, y is toward the fence and z is up.
+fn board_axes(is_face_up: Bool, has_top_at_fence: Bool) -> [Vec3<F64>; 3] {
+  face = vec3(0.0, 0.0, if is_face_up { 1.0 } else { -1.0 })
+  top = vec3(0.0, if has_top_at_fence { 1.0 } else { -1.0 }, 0.0)
+  [top.cross(face), top, face]
+}
+
 // Returns the way that the sawn surface faces: along the board, toward its top, and out of its
 // face.
 fn saw_board(told: Instructions) -> Vec3<F64> {
-  // At the saw, x is to the right, y is toward the fence and z is up.
   miter = told.miter.to_radians()
   bevel = told.bevel.to_radians()
   toward_handle = vec3(miter.sin(), -miter.cos(), 0.0)
@@ -42,13 +61,12 @@ fn saw_board(told: Instructions) -> Vec3<F64> {
   right_of_blade = toward_blade_top.cross(toward_handle)
   sawn = right_of_blade * if told.is_left_of_blade { 1.0 } else { -1.0 }
 
-  face = vec3(0.0, 0.0, if told.is_face_up { 1.0 } else { -1.0 })
-  top = vec3(0.0, if told.has_top_at_fence { 1.0 } else { -1.0 }, 0.0)
-  vec3(sawn.dot(top.cross(face)), sawn.dot(top), sawn.dot(face))
+  [along, top, face] = board_axes(told.is_face_up, told.has_top_at_fence)
+  vec3(sawn.dot(along), sawn.dot(top), sawn.dot(face))
 }
 
-// Returns the angle in degrees between the sawn surface and the plane that halves the corner.
-fn misfit(corner: Joint, end: End, sawn: Vec3<F64>) -> F64 {
+// Returns the way that it would face if it lay in the plane that halves the corner.
+fn true_surface(corner: Joint, end: End) -> Vec3<F64> {
   // For someone who looks at the installed board's face, x is to the right, y is away and z is up.
   (slope, toward_center) = match corner.shape {
     :hopper(degrees) => (degrees, 1.0)
@@ -58,12 +76,75 @@ fn misfit(corner: Joint, end: End, sawn: Vec3<F64>) -> F64 {
 
   top = vec3(0.0, -slope.to_radians().cos(), slope.to_radians().sin())
   along = vec3(1.0, 0.0, 0.0)
-  installed = along * sawn.x + top * sawn.y + along.cross(top) * sawn.z
 
   half_turn = (180.0 / F64(corner.sides)).to_radians()
   outward = if end == :right { 1.0 } else { -1.0 }
   wanted = vec3(outward * half_turn.cos(), toward_center * half_turn.sin(), 0.0)
-  (installed - wanted).length().to_degrees()
+  vec3(wanted.dot(along), wanted.dot(top), wanted.dot(along.cross(top)))
+}
+
+// Returns the angle in degrees between those two.
+fn misfit(corner: Joint, end: End, sawn: Vec3<F64>) -> F64 {
+  (sawn - true_surface(corner, end)).length().to_degrees()
+}
+
+// Rounds to a tenth of a degree. What's a tie to nine places goes away from zero.
+fn on_dial(radians: F64) -> F64 {
+  size = ((radians.to_degrees().abs() + 5e-10) * 10.0).round() / 10.0
+  if radians < 0.0 { -size } else { size }
+}
+
+// Returns how a saw with no limits would cut this end, for each way to lay the board. They're in
+// the order that NOTES.md prefers them.
+fn ways_to_cut(corner: Joint, end: End) -> List<Instructions> {
+  wanted = true_surface(corner, end)
+  var ways = List<Instructions>()
+  for is_face_up in [true, false] {
+    for has_top_at_fence in [true, false] {
+      [along, top, face] = board_axes(is_face_up, has_top_at_fence)
+      sawn = along * wanted.x + top * wanted.y + face * wanted.z
+      is_left_of_blade = sawn.x > 0.0
+      right_of_blade = sawn * if is_left_of_blade { 1.0 } else { -1.0 }
+      miter = on_dial((right_of_blade.y / right_of_blade.x).atan())
+      bevel = on_dial(-right_of_blade.z.asin())
+      ways.push(Instructions { miter, bevel, is_face_up, has_top_at_fence, is_left_of_blade })
+    }
+  }
+
+  ways
+}
+
+// Returns how far an angle is past the end of a dial's travel, or 0 if it's within it.
+fn overshoot(degrees: F64, travel: Travel) -> F64 {
+  max(0.0, max(degrees - F64(travel.right), -F64(travel.left) - degrees))
+}
+
+fn can_dial(tool: Saw, way: Instructions) -> Bool {
+  overshoot(way.miter, tool.miter) == 0.0 and overshoot(way.bevel, tool.bevel) == 0.0
+}
+
+fn expect_best_way(text: Str, corner: Joint, tool: Saw, end: End) {
+  ways = ways_to_cut(corner, end)
+  is_out_of_reach = not ways.any(way => can_dial(tool, way))
+  expect text.contains("No setting") == is_out_of_reach
+
+  told = read_instructions(text, end)
+  chosen = ways.find_where(
+    way => told == Instructions { ..way, miter: told.miter, bevel: told.bevel }
+  ) else panic("the wrong side of the blade is kept")
+  needed = ways[chosen]
+  expect misfit(corner, end, saw_board(needed)) < 0.071
+  expect read_needed(text, end) == if is_out_of_reach { some(needed) } else { none }
+
+  // No way is closer on either dial, and those that are preferred are further off.
+  miter_off = (told.miter - needed.miter).abs()
+  bevel_off = (told.bevel - needed.bevel).abs()
+  for at, way in ways {
+    miter_past = overshoot(way.miter, tool.miter)
+    bevel_past = overshoot(way.bevel, tool.bevel)
+    expect miter_off <= miter_past and bevel_off <= bevel_past
+    if at < chosen { expect miter_off < miter_past or bevel_off < bevel_past }
+  }
 }
 
 fn expect_honest_report(corner: Joint, tool: Saw) {
@@ -83,6 +164,8 @@ fn expect_honest_report(corner: Joint, tool: Saw) {
     } else {
       expect degrees_off < 0.071
     }
+
+    expect_best_way(text, corner, tool, end)
   }
 }
 
@@ -108,6 +191,35 @@ test "they fit however the board has to be laid" {
         expect_honest_report(corner, tool)
       }
     }
+  }
+}
+
+// Returns every travel that, on each side, is nothing, a tenth short of `needed`, or just enough.
+fn travels_near(needed: F64) -> List<Travel> {
+  var travels = List<Travel>()
+  limits = [0.0, max(needed.abs() - 0.1, 0.0), needed.abs()]
+  for left in limits {
+    for right in limits {
+      travels.push(Travel.read("{left.to_fixed(1)},{right.to_fixed(1)}") else panic("it's a limit"))
+    }
+  }
+
+  travels
+}
+
+// A generated saw seldom has a limit that's right at the angle that's needed.
+test "a saw that only just reaches, or just falls short, gets the best that it can do" {
+  corner = each(
+    Joint { sides: 4, shape: :inside_crown(38.0) },
+    Joint { sides: 5, shape: :outside_crown(52.0) },
+    Joint { sides: 3, shape: :hopper(60.0) },
+    Joint { sides: 6, shape: :hopper(110.0) },
+    Joint { sides: 4, shape: :hopper(0.0) },
+    Joint { sides: 16, shape: :hopper(90.0) },  // Its bevel is a tie, at 11.25.
+  )
+  needed = ways_to_cut(corner, :right)[0]
+  for miter in travels_near(needed.miter) {
+    for bevel in travels_near(needed.bevel) { expect_honest_report(corner, Saw { miter, bevel }) }
   }
 }
 
