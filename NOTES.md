@@ -6,6 +6,9 @@
   tried, since the saw's limits don't say how tall a board it can take.
 - **The gap depends on the board's size, which the spec doesn't ask for.** It's an option, and
   100 by 19 mm is assumed without it.
+- **Which way is each board's cut off, when the gap is quoted?** The way that makes their errors add
+  up, so the quote is the worst case. They can also cancel, as when a miter scale that's off to one
+  side is used for a left miter on one board and a right miter on the other.
 
 ## Rules that must always hold
 1. Boards that I cut as I'm told fit together, to within the tenth of a degree that I can dial.
@@ -21,6 +24,6 @@
   45.04. A limit is rounded down to a tenth, and a setting's tie, such as 11.25, away from zero.
 - Of the ways to lay a board that work, face up comes first, and then the top edge at the fence.
 - The closest setting is the one that leaves each dial nearest to the angle that it needs.
-- The gap is the widest opening when both boards are cut with the same error, held at their proper
-  angles and pushed together. It's worked out at the true cut, even if the saw can't reach that.
+- The gap is the widest opening when both boards are cut with errors that add up, held at their
+  proper angles and pushed together. It's worked out at the true cut, even if that's out of reach.
 - A dial is said to matter most only if its gap is over 5% wider than the other's.

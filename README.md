@@ -45,7 +45,8 @@ for a refused command line, and 3 if the output couldn't be written.
 - Both dials read 0 for a square cut. As you stand at the saw, **miter left** swings the handle to
   your left, and **bevel left** tilts the top of the blade to your left.
 - **Keep** is the side of the blade that your piece is on.
-- The **gap** is for a joint whose two boards were both cut with the same error.
+- The **gap** is for a joint whose two boards were both cut with that dial off, so that their errors
+  add up. If they're off in opposite senses, they cancel.
 
 ## What's proved, and what's tested
 Proved, for any saw's limits, and given the rounded angles of a cut and of its equivalents in the

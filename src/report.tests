@@ -89,14 +89,14 @@ fn misfit(corner: Joint, end: End, sawn: Vec3<F64>) -> F64 {
 }
 
 // Rounds to a tenth of a degree. What's a tie to nine places goes away from zero.
-fn on_dial(radians: F64) -> F64 {
-  size = ((radians.to_degrees().abs() + 5e-10) * 10.0).round() / 10.0
-  if radians < 0.0 { -size } else { size }
+fn on_dial(degrees: F64) -> F64 {
+  size = ((degrees.abs() + 5e-10) * 10.0).round() / 10.0
+  if degrees < 0.0 { -size } else { size }
 }
 
 // Returns how a saw with no limits would cut this end, for each way to lay the board. They're in
 // the order that NOTES.md prefers them.
-fn ways_to_cut(corner: Joint, end: End) -> List<Instructions> {
+fn true_ways_to_cut(corner: Joint, end: End) -> List<Instructions> {
   wanted = true_surface(corner, end)
   var ways = List<Instructions>()
   for is_face_up in [true, false] {
@@ -105,13 +105,18 @@ fn ways_to_cut(corner: Joint, end: End) -> List<Instructions> {
       sawn = along * wanted.x + top * wanted.y + face * wanted.z
       is_left_of_blade = sawn.x > 0.0
       right_of_blade = sawn * if is_left_of_blade { 1.0 } else { -1.0 }
-      miter = on_dial((right_of_blade.y / right_of_blade.x).atan())
-      bevel = on_dial(-right_of_blade.z.asin())
+      miter = (right_of_blade.y / right_of_blade.x).atan().to_degrees()
+      bevel = -right_of_blade.z.asin().to_degrees()
       ways.push(Instructions { miter, bevel, is_face_up, has_top_at_fence, is_left_of_blade })
     }
   }
 
   ways
+}
+
+fn ways_to_cut(corner: Joint, end: End) -> List<Instructions> {
+  true_ways_to_cut(corner, end)
+    .map(way => Instructions { ..way, miter: on_dial(way.miter), bevel: on_dial(way.bevel) })
 }
 
 // Returns how far an angle is past the end of a dial's travel, or 0 if it's within it.
@@ -220,6 +225,73 @@ test "a saw that only just reaches, or just falls short, gets the best that it c
   needed = ways_to_cut(corner, :right)[0]
   for miter in travels_near(needed.miter) {
     for bevel in travels_near(needed.bevel) { expect_honest_report(corner, Saw { miter, bevel }) }
+  }
+}
+
+type DialName = miter | bevel
+
+// Reads a line such as "  miter  0.363 mm".
+fn read_gap(text: Str, dial: DialName) -> F64 {
+  line = text.lines().first_where(line => line.starts_with("  {dial.name}")) else panic("no gap")
+  line.words().list()[1].to_float() else panic("a gap is a number")
+}
+
+// Returns the way that this end faces if it's cut with one dial off, and the other one true.
+fn miscut(corner: Joint, end: End, way: Size, dial: DialName, degrees_off: F64) -> Vec3<F64> {
+  exact = true_ways_to_cut(corner, end)[way]
+  saw_board(match dial {
+    :miter => Instructions { ..exact, miter: exact.miter + degrees_off }
+    :bevel => Instructions { ..exact, bevel: exact.bevel + degrees_off }
+  })
+}
+
+// Holds one board's right end to the next one's left end, and returns the widest opening once they
+// touch. It measures where each of their four long edges meet.
+fn opening(corner: Joint, stock: Board, left: Vec3<F64>, right: Vec3<F64>) -> F64 {
+  var overlaps = List<F64>()
+  for y in [0.0, F64(stock.width)] {
+    for z in [0.0, F64(stock.thickness)] {
+      var overlap = 0.0
+      for (end, sawn) in [(End.left, left), (End.right, right)] {
+        tip = vec3(-(sawn.y * y + sawn.z * z) / sawn.x, y, z)
+        overlap += tip.dot(true_surface(corner, end))
+      }
+
+      overlaps.push(overlap)
+    }
+  }
+
+  overlaps.sort_by(overlap => overlap)
+  overlaps[3] - overlaps[0]
+}
+
+fn expect_quoted_gap(corner: Joint, tool: Saw, stock: Board, dial: DialName) {
+  quoted = read_gap(new(corner, tool, stock).text(), dial)
+
+  // The quote is rounded. It's also a rate, from which the gap curves away by up to 7 times the
+  // square of the error in radians, for each unit of the board's size.
+  rounding = if stock.unit == :inches { 0.00005 } else { 0.0005 }
+  tolerance = rounding + 2.2e-5 * (F64(stock.width) + F64(stock.thickness))
+
+  for left_way in 0..4 {
+    for right_way in 0..4 {
+      for degrees_off in [0.1, -0.1] {
+        left = miscut(corner, :left, left_way, dial, degrees_off)
+        one = opening(corner, stock, left, miscut(corner, :right, right_way, dial, 0.1))
+        other = opening(corner, stock, left, miscut(corner, :right, right_way, dial, -0.1))
+
+        // The two boards' errors either add up or cancel.
+        expect (max(one, other) - quoted).abs() <= tolerance
+        expect min(one, other) <= tolerance
+      }
+    }
+  }
+}
+
+test "the printed gap is what two boards get" (corner: Joint, tool: Saw, stock: Board) {
+  for dial in DialName.all {
+    expect_quoted_gap(corner, tool, stock, dial)
+    expect_quoted_gap(corner, tool, plank, dial)
   }
 }
 
