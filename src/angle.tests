@@ -14,3 +14,19 @@ test "nothing reads as negative zero" {
 
 expect dial_text(-0.1) == "0.1° left"
 expect dial_text(45) == "45.0° right"
+
+test "an angle is rounded to the nearest tenth" {
+  for tenths in -1800..=1800 {
+    for offset in [-0.0499999, 0.0, 0.0499999] {
+      expect rounded(F64(tenths) / 10.0 + offset) == Degrees.units(tenths)
+    }
+  }
+}
+
+test "every tie goes away from zero" {
+  for tenths in 0..1800 {
+    tie = F64(tenths) * 0.1 + 0.05
+    expect rounded(tie) == Degrees.units(tenths + 1)
+    expect rounded(-tie) == -Degrees.units(tenths + 1)
+  }
+}

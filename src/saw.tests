@@ -9,6 +9,14 @@ expect Travel.read("50") == Travel { left: 50, right: 50 }
 expect Travel.read("22.5,0") == Travel { left: 22.5, right: 0 }
 expect Travel.read("33.89,33.9") == Travel { left: 33.8, right: 33.9 }
 
+test "every limit in hundredths is rounded down to its tenth" {
+  for hundredths in 0..=9000 {
+    typed = "{hundredths / 100}.{(hundredths % 100).zero_pad(2)}"
+    limit = Degrees.units(hundredths / 10)
+    expect Travel.read(typed) == Travel { left: limit, right: limit }
+  }
+}
+
 test "a limit that makes no sense is refused" {
   expect Travel.read(each("", "45,", ",45", "1,2,3", "-0.01", "90.01", "nan", "inf", "x")) is none
 }
@@ -31,6 +39,14 @@ test "a setting right at the limit is reached, and a tenth more isn't" {
   expect single_bevel.plan(Setting { miter: 50, bevel: -45 }).is_exact()
   expect not single_bevel.plan(Setting { miter: 50.1, bevel: -45 }).is_exact()
   expect not single_bevel.plan(Setting { miter: 50, bevel: -45.1 }).is_exact()
+}
+
+// These slopes need bevels of 45.04 and 45.06.
+test "it's the rounded setting that has to be within the limits" {
+  cut = Joint { sides: 3, shape: :hopper(54.79) }.setting(:right)
+  expect single_bevel.plan(cut).is_exact()
+  steeper = Joint { sides: 3, shape: :hopper(54.82) }.setting(:right)
+  expect not single_bevel.plan(steeper).is_exact()
 }
 
 test "the board is flipped to use the miter's longer side" {
