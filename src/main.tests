@@ -119,6 +119,44 @@ test "each end of a cut that's out of reach is told its own angles" with scenari
   })
 }
 
+fn joint_arguments(corner: Joint) -> Text {
+  match corner.shape {
+    :hopper(slope) => "hopper --sides {corner.sides} --slope {slope}"
+    :inside_crown(spring) => "crown --sides {corner.sides} --spring {spring}"
+    :outside_crown(spring) => "crown --sides {corner.sides} --spring {spring} --outside"
+  }
+}
+
+// report.tests judges the report itself.
+test "a valid command prints its report" (corner: Joint, tool: Saw, stock: Board) with scenarios {
+  miter = "--miter {tool.miter.left},{tool.miter.right}"
+  bevel = "--bevel {tool.bevel.left},{tool.bevel.right}"
+  stdout = report.new(corner, tool, stock).text()
+  exit_code = if stdout.contains("No setting") { 1 } else { 0 }
+  with_tool(() => {
+    expect run_command("{joint_arguments(corner)} {miter} {bevel} --board {stock}")
+      == CommandResult { exit_code, stdout }
+  })
+}
+
+test "the heading rounds the angle that was typed" with scenarios {
+  with_tool(() => {
+    expect run_command("hopper --sides 8 --slope 112.25").stdout.lines()[0]
+      == "Hopper, outside face showing: 8 sides, 112.3° slope from level"
+    expect run_command("crown --sides 5 --spring 37.94").stdout.lines()[0]
+      == "Crown, inside corners: 5 sides, 37.9° spring angle"
+  })
+}
+
+test "the help gives the defaults" with scenarios {
+  with_tool(() => {
+    help = run_command("--help").stdout
+    for value in ["50.0,50.0", "45.0,0.0", "100x19mm"] {
+      expect help.contains("({value} by default)")
+    }
+  })
+}
+
 test "an impossible limit is refused" with scenarios {
   with_tool(() => {
     rule = "has to be LEFT,RIGHT or one angle for both, each from 0 to 90"
@@ -142,7 +180,15 @@ test "an impossible angle is refused" with scenarios {
     expect_refusal("hopper --sides 4 --slope 180.1", "--slope: has to be from 0 to 180 degrees")
     expect_refusal("hopper --sides 4 --slope -1", "--slope: has to be from 0 to 180 degrees")
     expect_refusal("crown --sides 4 --spring 90.1", "--spring: has to be from 0 to 90 degrees")
+    expect_refusal("crown --sides 4 --spring -0.1", "--spring: has to be from 0 to 90 degrees")
     expect run_command("crown --sides 4 --spring nan").exit_code == 2
+  })
+}
+
+test "the ends of each range are accepted" with scenarios {
+  shape = each("hopper --slope 0", "hopper --slope 180", "crown --spring 0", "crown --spring 90")
+  with_tool(() => {
+    expect run_command("{shape} --sides 3 --miter 90 --bevel 0,90").exit_code == 0
   })
 }
 
