@@ -22,8 +22,10 @@
 ## Other rules
 - It's the rounded setting that has to be within the limits, so a saw that bevels to 45 can cut
   45.04. A limit is rounded down to a tenth, and a setting's tie, such as 11.25, away from zero.
-- Of the ways to lay a board that work, face up comes first, and then the top edge at the fence.
+- A typed angle or limit is read to about 16 digits, so a limit of 31.59999999999999999 is 31.6.
+- Of the ways to lay a board that work, or that come equally close, face up comes first, and then
+  the top edge at the fence.
 - The closest setting is the one that leaves each dial nearest to the angle that it needs.
 - The gap is the widest opening when both boards are cut with errors that add up, held at their
   proper angles and pushed together. It's worked out at the true cut, even if that's out of reach.
-- A dial is said to matter most only if its gap is over 5% wider than the other's.
+- A dial is said to matter most only if its gap is over 5% wider than the other's, before rounding.

@@ -49,20 +49,36 @@ for a refused command line, and 3 if the output couldn't be written.
   add up. If they're off in opposite senses, they cancel.
 
 ## What's proved, and what's tested
-Proved, for any saw's limits, and given the rounded angles of a cut and of its equivalents in the
-four ways to lay a board flat:
+The proofs start from the two rounded angles that cut a board's right end, with its face up and its
+top edge at the fence. They end at the cells and lines of the answer. For any joint and any saw:
+- The left end is the mirror image of the right, and each end is planned from its own angles.
 - The chosen settings are within the saw's limits.
-- A cut is judged out of reach exactly when none of the four ways fits the limits. Then no setting
-  that the saw has is closer on either dial.
-- If the cut can be made face up, the board isn't laid face down.
+- However the board is laid, the angles that it's said to need make that same cut, and they're the
+  settings unless the cut is out of reach. The side to keep is the piece with the cut on that end.
+- A cut is judged out of reach exactly when no setting within the limits makes it, in any of the
+  four ways to lay a board flat. Then no setting that the saw has is closer on either dial.
+- Of the ways that work, or that come equally close, face up is chosen first, and then the top edge
+  at the fence.
+- An end's row has that end's settings, way to lay the board and side to keep. The line on what an
+  end needs has that end's angles.
+- A dial is printed as its size to one decimal place, with `left` if it's negative and `right` if
+  it's positive. It has no minus sign, and at zero it reads `0.0°`, with no direction.
 
-It's also proved that the function that prints an angle gives no minus sign, and that a dial at zero
-reads `0.0°`, with no direction.
+"The same cut" and "the side to keep" are judged by src/model.stet, which says which way each dial
+turns the blade. It has no trigonometry, so it can compare two cuts but can't say that one fits a
+corner. The proofs cover calls that return, and don't rule out a crash.
 
 Only tested:
-- The angles themselves, their rounding and their equivalents. They're compared with the textbook
-  formulas, and the printed instructions are followed on a model of the saw and the corner.
-- The gap, against one that's measured at the corners of a model board.
-- Reading the command line, and putting the results into the printed text.
+- The two angles that the proofs start from, and their rounding. They're compared with the textbook
+  formulas.
+- The whole answer. It's read back and followed on a second model, of the saw and the corner, which
+  does use trigonometry. The board has to fit. If the cut is said to be out of reach, no way of
+  laying it may work, and the printed setting has to be the closest.
+- The gap, against one that's measured between two model boards, and which dial matters most. The
+  quote is a rate, so over a whole 0.1° the true gap differs a little: by under 0.003 mm for a
+  100x19mm board, before the quote is rounded.
+- Reading the command line, the two lines of the heading, assembling the rows and lines into the
+  answer with or without the out-of-reach notice, and the exit code.
 
-Fewer than three sides are refused by a check as the command line is read.
+Checked on every run: fewer than three sides, and angles or limits outside their ranges, are refused
+as the command line is read.
