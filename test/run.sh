@@ -30,13 +30,18 @@ check 0 'left   0.0°   0.0°   face up        top edge      right of blade' \
   hopper --sides 9223372036854775807 --slope 180 --miter 90 --bevel 90 \
   --board 9223372036x9223372036mm
 
-# Output that can't be written has its own exit code.
-if [ -c /dev/full ]; then
+# Output that can't be written has its own exit code. Takes the program's arguments.
+check_full_disk() {
   code=0
-  "$PROGRAM" crown --sides 4 --spring 38 > /dev/full 2> printed || code=$?
+  "$PROGRAM" "$@" > /dev/full 2> printed || code=$?
   if [ "$code" != 3 ] || ! grep -q '^miter: output was lost: ' printed; then
-    echo "a full disk: wanted exit code 3 and a message, but got $code and:"
+    echo "$* to a full disk: wanted exit code 3 and a message, but got $code and:"
     cat printed
     exit 1
   fi
+}
+
+if [ -c /dev/full ]; then
+  check_full_disk crown --sides 4 --spring 38
+  check_full_disk --help
 fi
