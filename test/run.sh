@@ -43,5 +43,14 @@ check_full_disk() {
 
 if [ -c /dev/full ]; then
   check_full_disk crown --sides 4 --spring 38
-  check_full_disk --help
+
+  # That goes for any command line that prints, whatever it prints.
+  for command in '' help 'help crown' hopper 'hopper --sides 3 --slope 90' 'crown --sides 2' \
+    'crown --sides 4 --spring 38'; do
+    for option in '' -h --help --version --completions=bash --outside --bevel=60; do
+      if [ -n "$("$PROGRAM" $command $option 2> /dev/null)" ]; then
+        check_full_disk $command $option
+      fi
+    done
+  done
 fi
