@@ -52,11 +52,20 @@ fn Command.joint(self) -> Joint {
   }
 }
 
+// Returns `code` if the text was written.
+fn print_with_code(text: Str, code: u8) -> u8 {
+  io.write_stdout(text) catch e { return io.report(3, "miter: output was lost: {e}") }
+
+  code
+}
+
 fn main() -> u8 {
-  options = cli.read<Options>("miter") catch e { return cli.report(e) }
+  options = cli.read<Options>("miter", prints_help: false) catch e {
+    if e.reason is not :help { return cli.report(e) }
+    return print_with_code(e.help.map(line => "{line.unquoted()}\n").join(""), 0)
+  }
+
   tool = Saw { miter: options.miter, bevel: options.bevel }
   answer = report.new(options.command.joint(), tool, options.board)
-  io.write_stdout(answer.text()) catch e { return io.report(3, "miter: output was lost: {e}") }
-
-  if answer.is_exact() { 0 } else { 1 }
+  print_with_code(answer.text(), if answer.is_exact() { 0 } else { 1 })
 }
