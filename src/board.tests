@@ -6,3 +6,8 @@ test "a size that makes no sense is refused" {
 }
 
 test "a size reads back as it's printed" (board: Board) { expect Board.read("{board}") == board }
+
+test "a size that's pasted from a calculator is rounded" {
+  expect Board.read("5.511811023622047x0.7480314961in")
+    == Board { width: 5.511811024, thickness: 0.748031496, unit: :inches }
+}
