@@ -23,6 +23,7 @@
 - It's the rounded setting that has to be within the limits, so a saw that bevels to 45 can cut
   45.04. A limit is rounded down to a tenth, and a setting's tie, such as 11.25, away from zero.
 - A typed angle or limit is read to about 16 digits, so a limit of 31.59999999999999999 is 31.6.
+- A board's size is rounded to nine places. It's refused if that leaves 0, or over about 9 billion.
 - Of the ways to lay a board that work, or that come equally close, face up comes first, and then
   the top edge at the fence.
 - The closest setting is the one that leaves each dial nearest to the angle that it needs.

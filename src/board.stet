@@ -26,6 +26,10 @@ pub Board is FromText {
   }
 }
 
-fn read_extent(text: Str) -> Extent? { Extent.of(try Length.read(text)) }
+// A size is read exactly if a Length can hold it, and is otherwise rounded.
+fn read_extent(text: Str) -> Extent? {
+  length = Length.read(text) else Length.from_float(try text.to_float(), :half_up)
+  Extent.of(try length)
+}
 
 fn extent_text(extent: Length) -> Text { extent.text().without_trailing_zeros() }
