@@ -41,7 +41,10 @@ for a refused command line, and 3 if the output couldn't be written.
 ## Reading the answer
 - The board always lies flat on the table. Its **face** is the side that shows, which is the outside
   of a hopper, and its **top edge** is the one that's higher once it's installed.
-- The **left and right ends** are as you see them when you look at the installed board's face.
+- On a flat frame neither edge is higher. There the top edge is the outer one for a slope of 0 and
+  for outside crown, and the inner one for a slope of 180 and for inside crown.
+- The **left and right ends** are as you see them when you look at the board's face, with its top
+  edge up.
 - Both dials read 0 for a square cut. As you stand at the saw, **miter left** swings the handle to
   your left, and **bevel left** tilts the top of the blade to your left.
 - **Keep** is the side of the blade that your piece is on.
