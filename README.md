@@ -53,13 +53,18 @@ for a refused command line, and 3 if the output couldn't be written.
 
 ## What's proved, and what's tested
 The proofs start from the two rounded angles that cut a board's right end, with its face up and its
-top edge at the fence. They end at the cells and lines of the answer. For any joint and any saw:
+top edge at the fence. They end at the cells and lines of the answer. So "the cut" below is the one
+that's rounded to the nearest tenth, and the limits are rounded down to a tenth. A saw that bevels
+to 11.25 is told that it can't cut 11.25, since that's 11.3 against 11.2.
+
+For any joint and any saw:
 - The left end is the mirror image of the right, and each end is planned from its own angles.
 - The chosen settings are within the saw's limits.
 - However the board is laid, the angles that it's said to need make that same cut, and they're the
   settings unless the cut is out of reach. The side to keep is the piece with the cut on that end.
 - A cut is judged out of reach exactly when no setting within the limits makes it, in any of the
   four ways to lay a board flat. Then no setting that the saw has is closer on either dial.
+  Another setting may still leave a smaller gap.
 - Of the ways that work, or that come equally close, face up is chosen first, and then the top edge
   at the fence.
 - An end's row has that end's settings, way to lay the board and side to keep. The line on what an
@@ -80,8 +85,8 @@ Only tested:
 - The gap, against one that's measured between two model boards, and which dial matters most. The
   quote is a rate, so over a whole 0.1° the true gap differs a little: by under 0.003 mm for a
   100x19mm board, before the quote is rounded.
-- Reading the command line, the two lines of the heading, assembling the rows and lines into the
-  answer with or without the out-of-reach notice, and the exit code.
+- Reading the command line and rounding its limits, the two lines of the heading, assembling the
+  rows and lines into the answer with or without the out-of-reach notice, and the exit code.
 
 Checked on every run: fewer than three sides, and angles or limits outside their ranges, are refused
 as the command line is read.
