@@ -1,25 +1,7 @@
 # Notes
 
 ## Open questions
-- **Should a limit between two tenths count in full?** It doesn't, so rule 3 only holds for the
-  rounded angles: `hopper --sides 16 --slope 90 --bevel 11.25` is called out of reach, though it
-  needs just 11.25. To count it, either print 11.3, which is past the limit and breaks rule 2, or
-  call 11.2 a fit, which lets a dial be off by nearly 0.1 and not 0.05.
-- **Is "the closest" the nearest on each dial, or the smallest gap?** The nearest on each dial, so
-  one dial never makes up for the other. `hopper --sides 3 --slope 30 --miter 45` gives a bevel of
-  25.7, which leaves a 53.5 mm gap, where 31.5 would leave 50.0 mm.
-- **Should a cut that's out of reach say what gap the closest setting leaves?** It doesn't, and the
-  rates are still the true cut's. `hopper --sides 3 --slope 90` quotes 0.133 mm for each 0.1 of
-  bevel, which suggests 20 mm for the 15 degrees that it's short, but the gap is 13.9 mm.
-- **Is a wall's slope measured from level or from plumb?** From level, so an upright box is 90.
-- **May the board stand on edge against the fence?** No. Only the four ways to lay it flat are
-  tried, since the saw's limits don't say how tall a board it can take. So
-  `hopper --sides 3 --slope 90 --miter 60` is called out of reach, though a 60 miter cuts it on edge.
-- **The gap depends on the board's size, which the spec doesn't ask for.** It's an option, and
-  100 by 19 mm is assumed without it.
-- **Which way is each board's cut off, when the gap is quoted?** The way that makes their errors add
-  up, so the quote is the worst case. They can also cancel, as when a miter scale that's off to one
-  side is used for a left miter on one board and a right miter on the other.
+None.
 
 ## Rules that must always hold
 1. Boards that I cut as I'm told fit together, to within the tenth of a degree that I can dial.
@@ -27,18 +9,57 @@
 3. I'm told that my saw can't make a cut only if it can't, and then I get the closest setting.
 4. I'm only told to turn the board face down if no face-up setting will do.
 5. The gap that I'm quoted for each dial is the gap that I'd get.
-6. A joint with fewer than three sides is refused.
+6. A joint with fewer than three sides is refused, and so is a closed room with fewer than three
+   walls.
 7. Every angle is rounded to a tenth of a degree, and none reads as negative zero.
+8. A room's pieces, cut as listed, meet at every corner, including the one between the last wall
+   and the first. Every rule about a single joint holds for each.
+9. A blank is never too short for its piece, and one step shorter would be.
+10. A regular room gets the same settings as `crown` gives.
 
 ## Other rules
+### Any joint
+- A wall's slope is measured from level, so an upright box is 90.
 - It's the rounded setting that has to be within the limits, so a saw that bevels to 45 can cut
   45.04. A limit is rounded down to a tenth, and a setting's tie, such as 11.25, away from zero.
+- So a limit between two tenths doesn't count in full, and rule 3 is about the rounded angles:
+  `hopper --sides 16 --slope 90 --bevel 11.25` is out of reach.
 - A typed angle or limit is read to about 16 digits, so a limit of 31.59999999999999999 is 31.6.
 - An angle that's a tie to nine places counts as one, so 37.9499999996 is printed as 38.0.
-- A board's size is rounded to nine places. It's refused if that leaves 0, or over about 9 billion.
+- The board never stands on edge against the fence. Only the four ways to lay it flat are tried, so
+  `hopper --sides 3 --slope 90 --miter 60` is out of reach.
 - Of the ways to lay a board that work, or that come equally close, face up comes first, and then
   the top edge at the fence.
-- The closest setting is the one that leaves each dial nearest to the angle that it needs.
+- The closest setting is the one that leaves each dial nearest to the angle that it needs. One dial
+  never makes up for the other, even if that would leave a smaller gap.
 - The gap is the widest opening when both boards are cut with errors that add up, held at their
-  proper angles and pushed together. It's worked out at the true cut, even if that's out of reach.
+  proper angles and pushed together. That's the worst case, since the errors can also cancel.
+- The gap is quoted as a rate at the true cut, even if that's out of reach. The gap that the closest
+  setting leaves isn't given.
+- The gap is for a 100 by 19 mm board, unless `--board` says otherwise.
 - A dial is said to matter most only if its gap is over 5% wider than the other's, before rounding.
+
+### Sizes
+- A board's size or a wall's length is rounded to nine places, so `1/3in` is 0.333333333. It's
+  refused if that leaves 0, or over about 9 billion.
+- Only inches can be a fraction. Its parts are plain digits, each up to about 9 billion billion. It
+  needn't be proper or in lowest terms, so `18/16in` is read.
+
+### A room
+- A wall's left end is the previous wall's right end, and the first wall's is the last's. The
+  angles, each from 10 to 180, needn't add up.
+- Each end is planned alone, by `crown`'s rules. A butt is a square cut.
+- A Length is the wall's, to the nearest millimeter or sixteenth of an inch, with ties going up. So
+  a wall under half of one is printed as 0.
+- A Blank goes by the true cuts, even if they're out of reach. It's rounded up to a millimeter or a
+  sixteenth, but an excess under a millionth of the unit doesn't count.
+- A wall is too short if its two cuts cross within the molding, or come closer than a millionth of
+  the unit.
+- The gap lines have each dial's largest figure among the corners, in the board's unit. A corner of
+  180 counts, and a butt doesn't.
+- Words are separated by spaces or tabs. A comment may be indented, but can't follow a wall on its
+  line. Lines may end in CR LF, and a byte-order mark is skipped.
+- A name has to be UTF-8, and is compared just as it's typed, so `North` isn't `north`. A control
+  character in one is printed as U+FFFD.
+- Only a plan's first fault is reported. Each line is checked in turn, then the number of walls, and
+  then whether any is too short.
