@@ -1,4 +1,4 @@
-// The size of a board's cross-section, as in 140x19mm or 5.5x0.75in.
+// The size of a board's cross-section, as in 140x19mm, 5.5x0.75in or 5-1/4x9/16in.
 
 pub type Length = Decimal(9)
 pub type Extent = Length where it > 0
@@ -20,16 +20,41 @@ pub Board is FromText {
   misfit = "has to be a width and a thickness above 0, such as 140x19mm or 5.5x0.75in"
 
   fn read(text: Str) -> Board? {
-    unit = try Unit.all.first_where(unit => text.ends_with(unit.suffix))
-    (width, thickness) = text.trim_suffix(unit.suffix).cut('x')
-    Board { width: try read_extent(width), thickness: try read_extent(try thickness), unit }
+    (sizes, unit) = try split_unit(text)
+    (width, thickness) = sizes.cut('x')
+    Board {
+      width: try read_extent(width, unit),
+      thickness: try read_extent(try thickness, unit),
+      unit,
+    }
   }
 }
 
+// Returns the unit that `text` ends in, and what comes before it.
+pub fn split_unit(text: Str) -> (Str, Unit)? {
+  unit = try Unit.all.first_where(unit => text.ends_with(unit.suffix))
+  (text.trim_suffix(unit.suffix), unit)
+}
+
 // A size is read exactly if a Length can hold it, and is otherwise rounded.
-fn read_extent(text: Str) -> Extent? {
+pub fn read_extent(text: Str, unit: Unit) -> Extent? {
+  if unit == :inches and text.has('/') { return Extent.of(try read_fraction(text)) }
+
   length = Length.read(text) else Length.from_float(try text.to_float(), :half_up)
   Extent.of(try length)
+}
+
+// Reads a number such as 15/16 or 143-5/8.
+fn read_fraction(text: Str) -> Length? {
+  (before, after) = text.cut('-')
+  whole = if after is none { "0" } else { before }
+  (numerator, denominator) = (after else before).cut('/')
+  fraction = try Length.from_ratio(
+    try numerator.parse_digits(10),
+    try denominator?.parse_digits(10),
+    :half_up,
+  )
+  fraction.checked_add(try Length.from_ratio(try whole.parse_digits(10), 1, :half_up))
 }
 
 fn extent_text(extent: Length) -> Text { extent.text().without_trailing_zeros() }

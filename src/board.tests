@@ -24,3 +24,49 @@ test "a size may have any number of decimals" (whole: Whole, decimals: List<Digi
   board = Board.read("{typed}x{typed}{unit.suffix}") else panic("the size was refused")
   for extent in [board.width, board.thickness] { expect (F64(extent) - size).abs() < 5.1e-10 }
 }
+
+expect Board.read("5-1/4x9/16in") == Board { width: 5.25, thickness: 0.5625, unit: :inches }
+expect Board.read("18/16x0.75in") == Board { width: 1.125, thickness: 0.75, unit: :inches }
+
+expect Board.read("1/3x2/3in")
+  == Board { width: 0.333333333, thickness: 0.666666667, unit: :inches }
+
+// This dash isn't a fraction's.
+expect read_extent("75e-2", :inches) == 0.75
+
+test "a fraction is read as its value" (whole: Whole, numerator: Whole, denominator: Whole) {
+  bare = read_extent("{numerator}/{denominator}", :inches) else panic("it was refused")
+  expect (F64(bare) - F64(numerator) / F64(denominator)).abs() < 5.1e-10
+  expect read_extent("{whole}-{numerator}/{denominator}", :inches)?.units
+    == bare.units + whole * 1_000_000_000
+}
+
+test "a fraction that makes no sense is refused" {
+  text = each(
+    "1/0",
+    "5-1/0",
+    "0/0",
+    "0/4",
+    "/",
+    "1/",
+    "/2",
+    "5-/2",
+    "-1/2",
+    "5--1/2",
+    "1/-2",
+    "1/2-5",
+    "1/2/3",
+    "1-2-3/4",
+    "1.5-1/2",
+    "1.5/2",
+    "1/2.5",
+    "5 1/2",
+    "9223372036-9/10",
+    "99999999999/2",
+  )
+  expect read_extent(text, :inches) is none
+}
+
+test "millimeters can't be a fraction" {
+  expect Board.read(each("1/2x19mm", "100x18-1/2mm")) is none
+}

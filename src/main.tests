@@ -197,3 +197,12 @@ test "a negative zero that's typed isn't printed back" with scenarios {
     expect not run_command("hopper --sides 4 --slope -0.0").stdout.contains("-")
   })
 }
+
+test "a board in fractions gets the same answer as in decimals" with scenarios {
+  command = each("hopper --sides 6 --slope 70", "crown --sides 4 --spring 38")
+  with_tool(() => {
+    answer = run_command("{command} --board 5-1/4x9/16in")
+    expect answer.stdout.contains("two 5.25x0.5625in boards")
+    expect answer == run_command("{command} --board 5.25x0.5625in")
+  })
+}
