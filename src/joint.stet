@@ -29,15 +29,14 @@ pub data Setting { miter: Dial, bevel: Dial }
 
 pub type Dial = Degrees where -90 <= it <= 90
 
-// A setting before it's rounded, in radians.
+// The right end's setting before it's rounded, in radians.
 pub data Cut { miter: F64, bevel: F64 }
 
 // Returns the rotation that takes a square cut to the cut on the board's right end. That cut is a
 // plumb plane that halves the corner. So this leans the axes until y is plumb, and then turns about
 // y by half of the corner's turn, which is toward the face at an inside corner.
-fn Joint.cut_plane(self) -> Quat<F64> {
-  half_turn = 180.0 / F64(@sides)
-  (lean, turn) = match @shape {
+fn Shape.cut_plane(self, half_turn: F64) -> Quat<F64> {
+  (lean, turn) = match self {
     :hopper(slope) => (90.0 - slope, half_turn)
     :outside_crown(spring) => (spring, half_turn)
     :inside_crown(spring) => (spring, -half_turn)
@@ -49,23 +48,27 @@ fn Joint.cut_plane(self) -> Quat<F64> {
 // Splits the right end's plane into the saw's motions: the table turns about z, and the blade then
 // tilts about the turned y. The third angle only spins the blade on its arbor.
 //
-// Every other split of the same plane has a dial past 90 degrees, which no saw reaches. With three
-// sides or more the bevel is at most 60, which is well clear of gimbal lock.
-pub fn Joint.exact_cut(self) -> Cut {
-  (miter, bevel, _) = @cut_plane().to_euler(:zyx)
+// Every other split of the same plane has a dial past 90 degrees, which no saw reaches. The bevel
+// is at most `half_turn`, which is 85 degrees at a room's sharpest corner, and so clear of gimbal
+// lock.
+pub fn Shape.exact_cut(self, half_turn: F64) -> Cut {
+  (miter, bevel, _) = @cut_plane(half_turn).to_euler(:zyx)
   Cut { miter, bevel }
 }
 
+pub fn Joint.exact_cut(self) -> Cut { @shape.exact_cut(180.0 / F64(@sides)) }
+
 // Returns the setting that cuts this end, with the board face up and its top edge at the fence.
-pub fn Joint.setting(self, end: End) -> Setting {
-  cut = @exact_cut()
-  miter = angle.rounded(cut.miter.to_degrees())
-  bevel = angle.rounded(cut.bevel.to_degrees())
+pub fn Cut.setting(self, end: End) -> Setting {
+  miter = angle.rounded(@miter.to_degrees())
+  bevel = angle.rounded(@bevel.to_degrees())
   match end {
     :right => Setting { miter, bevel }
     :left => Setting { miter: -miter, bevel: -bevel }
   }
 }
+
+pub fn Joint.setting(self, end: End) -> Setting { @exact_cut().setting(end) }
 
 // A board's two ends are mirror images, so each meets the other end of the next board.
 pub proof fn ends_mirror_each_other(joint: Joint) {

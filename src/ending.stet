@@ -1,0 +1,18 @@
+// What a wall of a room ends in, and how crown molding is cut there.
+import ./joint { Cut, Shape, Spring }
+
+// The angle between two walls. At 90 they're square, and at 180 they're in line.
+pub type CornerAngle = F64 where 10.0 <= it <= 180.0
+
+// A butt is a plain crosscut, where a run of molding stops.
+pub type Ending = inside(degrees: CornerAngle) | outside(degrees: CornerAngle) | butt
+
+fn half_turn(degrees: CornerAngle) -> F64 { (180.0 - degrees) / 2.0 }
+
+pub fn Ending.exact_cut(self, spring: Spring) -> Cut {
+  match self {
+    :inside(degrees) => Shape.inside_crown(spring).exact_cut(half_turn(degrees))
+    :outside(degrees) => Shape.outside_crown(spring).exact_cut(half_turn(degrees))
+    :butt => Cut { miter: 0.0, bevel: 0.0 }
+  }
+}
