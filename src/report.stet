@@ -1,7 +1,7 @@
 // Plans both ends of a board, and words the answer.
 import unicode
 import ./angle { dial_text, size_text }
-import ./board { Board }
+import ./board { Board, Unit }
 import ./gap { Sensitivity }
 import ./joint { End, Joint, Setting }
 import ./model { is_same_cut, sawn_surface }
@@ -53,7 +53,7 @@ pub fn Report.text(self) -> Text {
     sections.push(@needed_line(:left) + @needed_line(:right))
   }
 
-  sections.push(@sensitivity_lines())
+  sections.push(gap_lines(@stock, gap.sensitivity(@stock, @corner.exact_cut())))
   sections.join("\n")
 }
 
@@ -69,7 +69,7 @@ fn joint_line(corner: Joint) -> Text {
   "{name}: {corner.sides} sides, {size_text(angle.rounded(degrees))} {measure}\n"
 }
 
-fn saw_line(tool: Saw) -> Text {
+pub fn saw_line(tool: Saw) -> Text {
   "Saw: miter {travel_text(tool.miter)}; bevel {travel_text(tool.bevel)}\n"
 }
 
@@ -78,24 +78,29 @@ fn travel_text(travel: Travel) -> Text {
 }
 
 fn Report.settings_table(self) -> Text {
-  heading: List<Text> = ["End", "Miter", "Bevel", "Lay the board", "At the fence", "Keep"]
-  unicode.format_table([heading, @settings_row(:left), @settings_row(:right)], [])
+  unicode.format_table([["End"] + plan_headings, @settings_row(:left), @settings_row(:right)], [])
 }
 
 fn Report.settings_row(self, end: End) -> List<Text> {
   claim result.size == 6 and result[0] == end_word(end)
-  claim result[1] == dial_text(@plan(end).dialed.miter)
-  claim result[2] == dial_text(@plan(end).dialed.bevel)
-  claim result[3] == if @plan(end).placement.is_flipped { "face down" } else { "face up" }
-  claim result[4] == if @plan(end).placement.has_top_at_fence { "top edge" } else { "bottom edge" }
+  claim result[1..] == plan_cells(@plan(end), end)
+
+  [end.name] + plan_cells(@plan(end), end)
+}
+
+pub const plan_headings: List<Text> = ["Miter", "Bevel", "Lay the board", "At the fence", "Keep"]
+
+pub fn plan_cells(plan: Plan, end: End) -> List<Text> {
+  claim result.size == 5
+  claim result[0] == dial_text(plan.dialed.miter)
+  claim result[1] == dial_text(plan.dialed.bevel)
+  claim result[2] == if plan.placement.is_flipped { "face down" } else { "face up" }
+  claim result[3] == if plan.placement.has_top_at_fence { "top edge" } else { "bottom edge" }
 
   // The row says to keep the piece that has the cut on this end.
-  claim result[5]
-    == if is_kept_on_left(@plan(end), end) { "left of blade" } else { "right of blade" }
+  claim result[4] == if is_kept_on_left(plan, end) { "left of blade" } else { "right of blade" }
 
-  plan = @plan(end)
   [
-    end.name,
     dial_text(plan.dialed.miter),
     dial_text(plan.dialed.bevel),
     if plan.placement.is_flipped { "face down" } else { "face up" },
@@ -109,26 +114,24 @@ fn Report.needed_line(self, end: End) -> Text {
   spec angles = "miter " + dial_text(needed.miter) + " and bevel " + dial_text(needed.bevel)
   claim result == "Laid that way, the " + end_word(end) + " end needs " + angles + ".\n"
 
-  plan = @plan(end)
-  miter = dial_text(plan.needed.miter)
-  bevel = dial_text(plan.needed.bevel)
-  "Laid that way, the {end.name} end needs miter {miter} and bevel {bevel}.\n"
+  "Laid that way, the {end.name} end needs {setting_text(@plan(end).needed)}.\n"
 }
 
-fn Report.sensitivity_lines(self) -> Text {
-  rates = gap.sensitivity(@stock, @corner.exact_cut())
+pub fn setting_text(setting: Setting) -> Text {
+  "miter {dial_text(setting.miter)} and bevel {dial_text(setting.bevel)}"
+}
+
+pub fn gap_lines(stock: Board, rates: Sensitivity) -> Text {
   """
-    For each 0.1° that a dial is off, the gap between two {@stock} boards widens by:
-      miter  {@gap_text(rates.miter)}
-      bevel  {@gap_text(rates.bevel)}
+    For each 0.1° that a dial is off, the gap between two {stock} boards widens by:
+      miter  {gap_text(rates.miter, stock.unit)}
+      bevel  {gap_text(rates.bevel, stock.unit)}
     {verdict(rates)}
 
     """
 }
 
-fn Report.gap_text(self, width: F64) -> Text {
-  "{width.to_fixed(@stock.unit.gap_places)} {@stock.unit.suffix}"
-}
+fn gap_text(width: F64, unit: Unit) -> Text { "{width.to_fixed(unit.gap_places)} {unit.suffix}" }
 
 // One dial is only singled out if it's ahead by more than a twentieth.
 fn verdict(rates: Sensitivity) -> Str {
