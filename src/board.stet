@@ -3,9 +3,10 @@
 pub type Length = Decimal(9)
 pub type Extent = Length where it > 0
 
-pub table Unit | suffix: Str | gap_places: Int {
-  millimeters  | "mm"        | 3
-  inches       | "in"        | 4
+// A cut list is measured in steps, which are whole millimeters or sixteenths of an inch.
+pub table Unit | suffix: Str | gap_places: Int | steps: Int {
+  millimeters  | "mm"        | 3               | 1
+  inches       | "in"        | 4               | 16
 }
 
 pub data Board { width: Extent, thickness: Extent, unit: Unit }
