@@ -4,9 +4,9 @@ pub type Length = Decimal(9)
 pub type Extent = Length where it > 0
 
 // A cut list is measured in steps, which are whole millimeters or sixteenths of an inch.
-pub table Unit | suffix: Str | gap_places: Int | steps: Int {
-  millimeters  | "mm"        | 3               | 1
-  inches       | "in"        | 4               | 16
+pub table Unit | suffix: Str | gap_places: Int | steps: Int | in_millimeters: F64 {
+  millimeters  | "mm"        | 3               | 1          | 1.0
+  inches       | "in"        | 4               | 16         | 25.4
 }
 
 pub data Board { width: Extent, thickness: Extent, unit: Unit }

@@ -16,3 +16,12 @@ pub fn Ending.exact_cut(self, spring: Spring) -> Cut {
     :butt => Cut { miter: 0.0, bevel: 0.0 }
   }
 }
+
+// Returns how far the cut runs past the end of the wall, for each unit that it stands out from it.
+pub fn Ending.run(self) -> F64 {
+  match self {
+    :inside(degrees) => -half_turn(degrees).to_radians().tan()
+    :outside(degrees) => half_turn(degrees).to_radians().tan()
+    :butt => 0.0
+  }
+}
