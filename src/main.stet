@@ -1,9 +1,11 @@
-// Reads a joint from the command line, and prints how to cut it.
+// Reads a joint from the command line, or a room from standard input, and prints how to cut it.
 import cli
 import io
 import ./board { Board }
+import ./cut_list
 import ./joint { Joint, Sides, Slope, Spring }
 import ./report
+import ./room
 import ./saw { Saw, Travel }
 
 // Works out the miter and bevel settings for a hopper or for crown molding. Angles are in degrees.
@@ -13,13 +15,14 @@ data Options {
   miter: Travel = Travel { left: 50, right: 50 },
   // how far it bevels each way, or one angle for both
   bevel: Travel = Travel { left: 45, right: 0 },
-  // the board's width and thickness, in mm or in, for working out the gap
+  // the board's width and thickness, in mm or in, for working out the gap and a room's blanks
   board: Board = Board { width: 100, thickness: 19, unit: :millimeters },
 }
 
 type Command =
   | hopper(Hopper)  // a box or a planter with sloping walls
   | crown(Crown)    // crown molding, cut lying flat
+  | room(Room)      // a cut list for crown molding, from a room's plan on standard input
 
 data Hopper {
   sides: Sides,  // how many walls it has
@@ -32,6 +35,10 @@ data Crown {
   outside: Bool,   // for outside corners, as around a cabinet or a column
 }
 
+data Room {
+  spring: Spring,  // the angle between the wall and the molding's back, often 38 or 45
+}
+
 Options is cli.Cli {
   command as "COMMAND",
   miter as "--miter LEFT,RIGHT",
@@ -41,14 +48,14 @@ Options is cli.Cli {
 
 Hopper is cli.Cli { sides as "--sides N", slope as "--slope DEGREES" }
 Crown is cli.Cli { sides as "--sides N", spring as "--spring DEGREES" }
+Room is cli.Cli { spring as "--spring DEGREES" }
 
-fn Command.joint(self) -> Joint {
-  match self {
-    :hopper(hopper) => Joint { sides: hopper.sides, shape: :hopper(hopper.slope) }
-    :crown(crown) => Joint {
-      sides: crown.sides,
-      shape: if crown.outside { :outside_crown(crown.spring) } else { :inside_crown(crown.spring) },
-    }
+fn Hopper.joint(self) -> Joint { Joint { sides: @sides, shape: :hopper(@slope) } }
+
+fn Crown.joint(self) -> Joint {
+  Joint {
+    sides: @sides,
+    shape: if @outside { :outside_crown(@spring) } else { :inside_crown(@spring) },
   }
 }
 
@@ -59,6 +66,20 @@ fn print_with_code(text: Str, code: u8) -> u8 {
   code
 }
 
+fn print_report(corner: Joint, tool: Saw, stock: Board) -> u8 {
+  answer = report.new(corner, tool, stock)
+  print_with_code(answer.text(), if answer.is_exact() { 0 } else { 1 })
+}
+
+fn print_cut_list(spring: Spring, tool: Saw, stock: Board) -> u8 {
+  plan = io.read_stdin() catch e { return io.report(2, "miter: the plan can't be read: {e}") }
+  answer = cut_list.new(room.read(plan), spring, tool, stock) catch refusal {
+    return io.report(2, "miter: {refusal}")
+  }
+
+  print_with_code(answer.text(), if answer.is_exact() { 0 } else { 1 })
+}
+
 fn main() -> u8 {
   options = cli.read<Options>("miter", prints_help: false) catch e {
     if e.reason is not :help { return cli.report(e) }
@@ -66,6 +87,9 @@ fn main() -> u8 {
   }
 
   tool = Saw { miter: options.miter, bevel: options.bevel }
-  answer = report.new(options.command.joint(), tool, options.board)
-  print_with_code(answer.text(), if answer.is_exact() { 0 } else { 1 })
+  match options.command {
+    :hopper(hopper) => print_report(hopper.joint(), tool, options.board)
+    :crown(crown) => print_report(crown.joint(), tool, options.board)
+    :room(Room { spring }) => print_cut_list(spring, tool, options.board)
+  }
 }

@@ -25,6 +25,7 @@ pub table Fault | message: LogLine {
   bad_angle     | "a corner has to be from 10 to 180 degrees"
   repeated_name | "an earlier wall has the same name"
   changed_unit  | "all the walls have to be in the same unit"
+  too_short     | "the wall is so short that its two cuts would meet within the molding"
 }
 
 pub type Refusal = empty | too_few_walls | bad_line(number: Int, fault: Fault)

@@ -1,0 +1,142 @@
+// Plans a piece of crown molding for each wall of a room, and words the answer.
+import printf
+import unicode
+import ./angle { size_text }
+import ./blank
+import ./board { Board, Unit }
+import ./ending { Ending }
+import ./gap { Sensitivity }
+import ./joint { End, Spring }
+import ./report
+import ./room { Refusal, Room }
+import ./saw { Plan, Saw }
+import ./tape { Steps }
+
+data PieceEnd { ending: Ending, plan: Plan }
+data Piece { name: Text, length: Steps, blank: Steps, left: PieceEnd, right: PieceEnd }
+
+pub type CutList { pieces: List<Piece>, unit: Unit, spring: Spring, saw: Saw, stock: Board }
+
+pub fn new(layout: Room, spring: Spring, tool: Saw, stock: Board) -> CutList {
+  var pieces = List<Piece>()
+  for at in 0..layout.walls.size { pieces.push(plan_piece(layout, at, spring, tool, stock)) }
+
+  CutList { pieces, unit: layout.unit, spring, saw: tool, stock }
+}
+
+fn plan_piece(layout: Room, at: Size, spring: Spring, tool: Saw, stock: Board) -> Piece {
+  require at < layout.walls.size
+
+  wall = layout.walls[at]
+  left = layout.ending(at, :left)
+  right = layout.ending(at, :right)
+  shortest = blank.shortest(
+    wall.length,
+    blank.overhang(left, spring, stock, layout.unit),
+    blank.overhang(right, spring, stock, layout.unit),
+    layout.unit,
+  ) else fail Refusal.bad_line(wall.line_number, :too_short)
+
+  Piece {
+    name: wall.name,
+    length: tape.nearest(wall.length, layout.unit),
+    blank: shortest,
+    left: plan_end(left, :left, spring, tool),
+    right: plan_end(right, :right, spring, tool),
+  }
+}
+
+fn plan_end(ending: Ending, end: End, spring: Spring, tool: Saw) -> PieceEnd {
+  PieceEnd { ending, plan: tool.plan(ending.exact_cut(spring).setting(end)) }
+}
+
+fn Piece.end(self, end: End) -> PieceEnd {
+  match end {
+    :left => @left
+    :right => @right
+  }
+}
+
+pub fn CutList.is_exact(self) -> Bool {
+  @pieces.all(piece => piece.left.plan.is_exact() and piece.right.plan.is_exact())
+}
+
+pub fn CutList.text(self) -> Text {
+  var sections: List<Text> = [
+    @heading() + report.saw_line(@saw),
+    @out_of_reach_lines() + @settings_table(),
+    @lengths_table() + @total_line(),
+  ]
+  if @largest_rates() is some(rates) { sections.push(report.gap_lines(@stock, rates)) }
+
+  sections.join("\n")
+}
+
+fn CutList.heading(self) -> Text {
+  "Crown for a room: {size_text(angle.rounded(@spring))} spring angle, {@stock} molding\n"
+}
+
+fn CutList.out_of_reach_lines(self) -> Text {
+  var lines = ""
+  for piece in @pieces {
+    for end in End.all {
+      if not piece.end(end).plan.is_exact() { lines.add(piece.out_of_reach_line(end)) }
+    }
+  }
+
+  lines
+}
+
+fn Piece.out_of_reach_line(self, end: End) -> Text {
+  name = printf.replace_control_chars(@name)
+  needed = report.setting_text(@end(end).plan.needed)
+  "Out of reach, so the closest is shown: {name}, {end.name} end, needs {needed}.\n"
+}
+
+fn CutList.settings_table(self) -> Text {
+  var rows: List<List<Text>> = [["Wall", "End", "Corner"] + report.plan_headings]
+  for piece in @pieces {
+    for end in End.all { rows.push(piece.settings_row(end)) }
+  }
+
+  unicode.format_table(rows, [])
+}
+
+fn Piece.settings_row(self, end: End) -> List<Text> {
+  [@name, end.name, ending_text(@end(end).ending)] + report.plan_cells(@end(end).plan, end)
+}
+
+fn ending_text(ending: Ending) -> Text {
+  match ending {
+    :inside(degrees) => "inside {size_text(angle.rounded(degrees))}"
+    :outside(degrees) => "outside {size_text(angle.rounded(degrees))}"
+    :butt => "butt"
+  }
+}
+
+fn CutList.lengths_table(self) -> Text {
+  var rows: List<List<Text>> = [["Wall", "Length", "Blank"]]
+  for piece in @pieces {
+    rows.push([piece.name, tape.text(piece.length, @unit), tape.text(piece.blank, @unit)])
+  }
+
+  unicode.format_table(rows, [])
+}
+
+fn CutList.total_line(self) -> Text {
+  total = @pieces.sum(piece => piece.blank)
+  "Molding needed: {tape.text(total, @unit)}, before kerfs and waste.\n"
+}
+
+// Returns each dial's largest rate, or none if there's no corner. Every corner is some piece's
+// right end.
+fn CutList.largest_rates(self) -> Sensitivity? {
+  rates = @pieces
+    .map(piece => piece.right.ending)
+    .filter(ending => ending is not :butt)
+    .map(ending => gap.sensitivity(@stock, ending.exact_cut(@spring)))
+  Sensitivity {
+    miter: (try rates.max_by(rate => rate.miter)).miter,
+    bevel: (try rates.max_by(rate => rate.bevel)).bevel,
+  }
+}
