@@ -1,155 +1,27 @@
 // Follows the printed instructions on a model of a saw, and holds the board up to its corner. The
 // model uses nothing of the program's but its text.
 import vectors { Vec3, vec3 }
+import ./workshop {
+  Instructions, expect_best_way, halving_surface, misfit, read_cells, saw_board, split_row,
+  true_ways_to_cut, ways_to_cut, with_angles,
+}
 
 const plank = Board { width: 100, thickness: 19, unit: :millimeters }
 
-data Instructions {
-  miter: F64,
-  bevel: F64,
-  is_face_up: Bool,
-  has_top_at_fence: Bool,
-  is_left_of_blade: Bool,
-}
-
-// Reads a cell such as "31.6° left".
-fn read_dial(cell: Str) -> F64 {
-  (number, direction) = cell.cut_text("°")
-  degrees = number.to_float() else panic("a dial starts with a number")
-  if direction == " left" { -degrees } else { degrees }
-}
-
 fn read_instructions(text: Str, end: End) -> Instructions {
   row = text.lines().first_where(line => line.starts_with(end.name)) else panic("an end has a row")
-  cells = row.split_text("  ").map(cell => cell.trim()).filter(cell => not cell.is_empty())
-  Instructions {
-    miter: read_dial(cells[1]),
-    bevel: read_dial(cells[2]),
-    is_face_up: cells[3] == "face up",
-    has_top_at_fence: cells[4] == "top edge",
-    is_left_of_blade: cells[5] == "left of blade",
-  }
+  read_cells(split_row(row)[1..])
 }
 
 // Returns the end's row with the angles that it's said to need, if the text has such a line.
 fn read_needed(text: Str, end: End) -> Instructions? {
-  (_, rest) = text.cut_text("Laid that way, the {end.name} end needs miter ")
+  (_, rest) = text.cut_text("Laid that way, the {end.name} end needs ")
   (angles, _) = (try rest).cut_text(".\n")
-  (miter, bevel) = angles.cut_text(" and bevel ")
-  Instructions {
-    ..read_instructions(text, end),
-    miter: read_dial(miter),
-    bevel: read_dial(try bevel),
-  }
+  with_angles(read_instructions(text, end), angles)
 }
 
-// Returns where the board's right end, its top edge and its face point as it lies on the saw. There
-// x is to the right, y is toward the fence and z is up.
-fn board_axes(is_face_up: Bool, has_top_at_fence: Bool) -> [Vec3<F64>; 3] {
-  face = vec3(0.0, 0.0, if is_face_up { 1.0 } else { -1.0 })
-  top = vec3(0.0, if has_top_at_fence { 1.0 } else { -1.0 }, 0.0)
-  [top.cross(face), top, face]
-}
-
-// Returns the way that the sawn surface faces: along the board, toward its top, and out of its
-// face.
-fn saw_board(told: Instructions) -> Vec3<F64> {
-  miter = told.miter.to_radians()
-  bevel = told.bevel.to_radians()
-  toward_handle = vec3(miter.sin(), -miter.cos(), 0.0)
-  toward_blade_top = vec3(miter.cos() * bevel.sin(), miter.sin() * bevel.sin(), bevel.cos())
-  right_of_blade = toward_blade_top.cross(toward_handle)
-  sawn = right_of_blade * if told.is_left_of_blade { 1.0 } else { -1.0 }
-
-  [along, top, face] = board_axes(told.is_face_up, told.has_top_at_fence)
-  vec3(sawn.dot(along), sawn.dot(top), sawn.dot(face))
-}
-
-// Returns the way that it would face if it lay in the plane that halves the corner.
 fn true_surface(corner: Joint, end: End) -> Vec3<F64> {
-  // For someone who looks at the installed board's face, x is to the right, y is away and z is up.
-  (slope, toward_center) = match corner.shape {
-    :hopper(degrees) => (degrees, 1.0)
-    :outside_crown(spring) => (90.0 - spring, 1.0)
-    :inside_crown(spring) => (90.0 - spring, -1.0)
-  }
-
-  top = vec3(0.0, -slope.to_radians().cos(), slope.to_radians().sin())
-  along = vec3(1.0, 0.0, 0.0)
-
-  half_turn = (180.0 / F64(corner.sides)).to_radians()
-  outward = if end == :right { 1.0 } else { -1.0 }
-  wanted = vec3(outward * half_turn.cos(), toward_center * half_turn.sin(), 0.0)
-  vec3(wanted.dot(along), wanted.dot(top), wanted.dot(along.cross(top)))
-}
-
-// Returns the angle in degrees between those two.
-fn misfit(corner: Joint, end: End, sawn: Vec3<F64>) -> F64 {
-  (sawn - true_surface(corner, end)).length().to_degrees()
-}
-
-// Rounds to a tenth of a degree. What's a tie to nine places goes away from zero.
-fn on_dial(degrees: F64) -> F64 {
-  size = ((degrees.abs() + 5e-10) * 10.0).round() / 10.0
-  if degrees < 0.0 { -size } else { size }
-}
-
-// Returns how a saw with no limits would cut this end, for each way to lay the board. They're in
-// the order that NOTES.md prefers them.
-fn true_ways_to_cut(corner: Joint, end: End) -> List<Instructions> {
-  wanted = true_surface(corner, end)
-  var ways = List<Instructions>()
-  for is_face_up in [true, false] {
-    for has_top_at_fence in [true, false] {
-      [along, top, face] = board_axes(is_face_up, has_top_at_fence)
-      sawn = along * wanted.x + top * wanted.y + face * wanted.z
-      is_left_of_blade = sawn.x > 0.0
-      right_of_blade = sawn * if is_left_of_blade { 1.0 } else { -1.0 }
-      miter = (right_of_blade.y / right_of_blade.x).atan().to_degrees()
-      bevel = -right_of_blade.z.asin().to_degrees()
-      ways.push(Instructions { miter, bevel, is_face_up, has_top_at_fence, is_left_of_blade })
-    }
-  }
-
-  ways
-}
-
-fn ways_to_cut(corner: Joint, end: End) -> List<Instructions> {
-  true_ways_to_cut(corner, end)
-    .map(way => Instructions { ..way, miter: on_dial(way.miter), bevel: on_dial(way.bevel) })
-}
-
-// Returns how far an angle is past the end of a dial's travel, or 0 if it's within it.
-fn overshoot(degrees: F64, travel: Travel) -> F64 {
-  max(0.0, max(degrees - F64(travel.right), -F64(travel.left) - degrees))
-}
-
-fn can_dial(tool: Saw, way: Instructions) -> Bool {
-  overshoot(way.miter, tool.miter) == 0.0 and overshoot(way.bevel, tool.bevel) == 0.0
-}
-
-fn expect_best_way(text: Str, corner: Joint, tool: Saw, end: End) {
-  ways = ways_to_cut(corner, end)
-  is_out_of_reach = not ways.any(way => can_dial(tool, way))
-  expect text.contains("No setting") == is_out_of_reach
-
-  told = read_instructions(text, end)
-  chosen = ways.find_where(
-    way => told == Instructions { ..way, miter: told.miter, bevel: told.bevel }
-  ) else panic("the wrong side of the blade is kept")
-  needed = ways[chosen]
-  expect misfit(corner, end, saw_board(needed)) < 0.071
-  expect read_needed(text, end) == if is_out_of_reach { some(needed) } else { none }
-
-  // No way is closer on either dial, and those that are preferred are further off.
-  miter_off = (told.miter - needed.miter).abs()
-  bevel_off = (told.bevel - needed.bevel).abs()
-  for at, way in ways {
-    miter_past = overshoot(way.miter, tool.miter)
-    bevel_past = overshoot(way.bevel, tool.bevel)
-    expect miter_off <= miter_past and bevel_off <= bevel_past
-    if at < chosen { expect miter_off < miter_past or bevel_off < bevel_past }
-  }
+  halving_surface(corner.shape, 180.0 / F64(corner.sides), end)
 }
 
 fn expect_honest_report(corner: Joint, tool: Saw) {
@@ -163,14 +35,15 @@ fn expect_honest_report(corner: Joint, tool: Saw) {
 
     // Rounding moves each dial by up to 0.05 degrees, and so the plane by up to 0.0708. A dial that
     // stops short is at least 0.05 off, which is at least 0.025 of the plane's.
-    degrees_off = misfit(corner, end, saw_board(told))
+    degrees_off = misfit(true_surface(corner, end), saw_board(told))
     if text.contains("No setting") {
       expect degrees_off > 0.024
     } else {
       expect degrees_off < 0.071
     }
 
-    expect_best_way(text, corner, tool, end)
+    expect text.contains("No setting") == (read_needed(text, end) is not none)
+    expect_best_way(told, read_needed(text, end), true_surface(corner, end), tool)
   }
 }
 
@@ -222,7 +95,7 @@ test "a saw that only just reaches, or just falls short, gets the best that it c
     Joint { sides: 4, shape: :hopper(0.0) },
     Joint { sides: 16, shape: :hopper(90.0) },  // Its bevel is a tie, at 11.25.
   )
-  needed = ways_to_cut(corner, :right)[0]
+  needed = ways_to_cut(true_surface(corner, :right))[0]
   for miter in travels_near(needed.miter) {
     for bevel in travels_near(needed.bevel) { expect_honest_report(corner, Saw { miter, bevel }) }
   }
@@ -238,7 +111,7 @@ fn read_gap(text: Str, dial: DialName) -> F64 {
 
 // Returns the way that this end faces if it's cut with one dial off, and the other one true.
 fn miscut(corner: Joint, end: End, way: Size, dial: DialName, degrees_off: F64) -> Vec3<F64> {
-  exact = true_ways_to_cut(corner, end)[way]
+  exact = true_ways_to_cut(true_surface(corner, end))[way]
   saw_board(match dial {
     :miter => Instructions { ..exact, miter: exact.miter + degrees_off }
     :bevel => Instructions { ..exact, bevel: exact.bevel + degrees_off }
