@@ -1,4 +1,5 @@
-import ./joint { Joint }
+import ./ending { Ending }
+import ./joint { Joint, Spring }
 
 const plank = Board { width: 100, thickness: 20, unit: :millimeters }
 const post = Board { width: 0.75, thickness: 3.5, unit: :inches }
@@ -29,8 +30,7 @@ test "at a square cut, the miter opens the width and the bevel opens the thickne
   expect is_near(rates.bevel, 0.069813, 1e-5)
 }
 
-fn expect_rates(stock: Board, corner: Joint, degrees_off: F64, fraction: F64) {
-  cut = corner.exact_cut()
+fn expect_rates(stock: Board, cut: Cut, degrees_off: F64, fraction: F64) {
   rates = sensitivity(stock, cut)
   error = degrees_off.to_radians()
   tenths = degrees_off.abs() * 10.0
@@ -41,12 +41,25 @@ fn expect_rates(stock: Board, corner: Joint, degrees_off: F64, fraction: F64) {
 }
 
 test "the gap starts to open at the rate that was quoted" (corner: Joint) {
-  expect_rates(each(plank, post), corner, each(1e-5, -1e-5), 1e-6)
+  expect_rates(each(plank, post), corner.exact_cut(), each(1e-5, -1e-5), 1e-6)
 }
 
 // The rate is a derivative, and the gap curves a little over a whole tenth of a degree: by 0.3% for
 // a dial at 60, and by 0.7% for the post's miter when its bevel is at 60.
 test "a dial that's a tenth off opens the gap that was quoted" (corner: Joint) {
-  expect_rates(plank, corner, each(0.1, -0.1), 0.004)
-  expect_rates(post, corner, each(0.1, -0.1), 0.008)
+  expect_rates(plank, corner.exact_cut(), each(0.1, -0.1), 0.004)
+  expect_rates(post, corner.exact_cut(), each(0.1, -0.1), 0.008)
+}
+
+// A room's corner can put a dial at 85, where the gap curves by 2% over a tenth of a degree.
+test "the quote holds at any corner of a room" (ending: Ending, spring: Spring) {
+  expect_rates(plank, ending.exact_cut(spring), each(1e-6, -1e-6), 1e-5)
+  expect_rates(plank, ending.exact_cut(spring), each(0.1, -0.1), 0.021)
+}
+
+test "it holds at the sharpest corner" {
+  degrees_off = each(0.1, -0.1)
+  for spring in 0..=90 {
+    expect_rates(plank, Ending.inside(10.0).exact_cut(F64(spring)), degrees_off, 0.021)
+  }
 }

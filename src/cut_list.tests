@@ -1,0 +1,172 @@
+// Types a plan, and judges the printed answer by the models and by what `crown` prints.
+import ./ending { CornerAngle }
+import ./joint { Joint, Shape }
+import ./saw { Travel }
+import ./workshop {
+  expect_best_way, halving_surface, misfit, read_cells, saw_board, split_row, with_angles,
+}
+
+const plank = Board { width: 100, thickness: 19, unit: :millimeters }
+
+const single_bevel = Saw {
+  miter: Travel { left: 50, right: 50 },
+  bevel: Travel { left: 45, right: 0 },
+}
+
+type Endings = List<Ending> where 3 <= it.size <= 8
+
+// The walls are named w0, w1 and so on, and are long enough for the plank at any corner.
+fn plan_with(endings: [Ending]) -> Text {
+  var plan = ""
+  for at, ending in endings {
+    plan.add(match ending {
+      :inside(degrees) => "w{at} 3000mm inside {degrees}\n"
+      :outside(degrees) => "w{at} 3000mm outside {degrees}\n"
+      :butt => "w{at} 3000mm butt\n"
+    })
+  }
+
+  plan
+}
+
+fn answer(plan: Str, spring: Spring, tool: Saw = single_bevel, stock: Board = plank) -> Text {
+  new(room.read(plan), spring, tool, stock).text()
+}
+
+// Returns the rows of the table whose heading has this column, each split into its cells.
+fn rows_under(text: Str, column: Str) -> List<List<Str>> {
+  lines = text.lines()
+  heading = lines.find_where(line => split_row(line).has(column)) else panic("there's no table")
+  rest = lines[heading + 1..]
+  stop = rest.find_where(line => split_row(line).size < 2) else panic("a table is never last")
+  rest[..stop].map(line => split_row(line))
+}
+
+// Returns the angles that an end is said to need, if it has such a line.
+fn needed_angles(text: Str, name: Str, end: End) -> Str? {
+  (_, rest) = text.cut_text("Out of reach, so the closest is shown: {name}, {end.name} end, needs ")
+  (try rest).cut_text(".\n").0
+}
+
+fn expect_honest_row(text: Str, row: [Str], end: End, ending: Ending, spring: Spring, tool: Saw) {
+  (word, shape, degrees): (Str, Shape, F64) = match ending {
+    :inside(between) => ("inside", :inside_crown(spring), between)
+    :outside(between) => ("outside", :outside_crown(spring), between)
+    :butt => ("butt", :inside_crown(spring), 180.0)
+  }
+
+  (kind, printed_angle) = row[2].trim_suffix("°").cut(' ')
+  expect row[1] == end.name and kind == word
+  expect ((printed_angle?.to_float() else 180.0) - degrees).abs() < 0.050001
+
+  told = read_cells(row[3..])
+  expect -F64(tool.miter.left) <= told.miter <= F64(tool.miter.right)
+  expect -F64(tool.bevel.left) <= told.bevel <= F64(tool.bevel.right)
+
+  wanted = halving_surface(shape, 90.0 - degrees / 2.0, end)
+  if needed_angles(text, row[0], end) is some(angles) {
+    expect_best_way(told, with_angles(told, angles), wanted, tool)
+  } else {
+    expect misfit(wanted, saw_board(told)) < 0.071
+    expect_best_way(told, none, wanted, tool)
+  }
+}
+
+fn expect_pieces_to_meet(endings: [Ending], spring: Spring, tool: Saw) {
+  list = new(room.read(plan_with(endings)), spring, tool, plank)
+  text = list.text()
+  expect not text.contains("-")
+  expect list.is_exact() == not text.contains("Out of reach")
+
+  rows = rows_under(text, "Corner")
+  expect rows.size == 2 * endings.size
+  for at, ending in endings {
+    next = (at + 1) % endings.size
+    expect rows[2 * at + 1][0] == "w{at}" and rows[2 * next][0] == "w{next}"
+    expect_honest_row(text, rows[2 * at + 1], :right, ending, spring, tool)
+    expect_honest_row(text, rows[2 * next], :left, ending, spring, tool)
+  }
+}
+
+test "pieces that are cut as told meet at every corner" (
+  endings: Endings,
+  spring: Spring,
+  tool: Saw,
+) {
+  expect_pieces_to_meet(endings, spring, tool)
+}
+
+// Saws that only turn one way force each of the four ways to lay a board.
+test "they meet at sharp corners, however the board has to be laid" {
+  one_way = [Travel { left: 85, right: 0 }, Travel { left: 0, right: 85 }]
+  tool = Saw { miter: one_way[each(0, 1)], bevel: one_way[each(0, 1)] }
+  endings: List<Ending> = [:inside(10.0), :outside(10.0), :butt, :inside(33.3), :outside(157.5)]
+  for spring in [0.0, 1.0, 38.0, 89.0, 90.0] {
+    expect not answer(plan_with(endings), spring, tool).contains("Out of reach")
+    expect_pieces_to_meet(endings, spring, tool)
+    expect_pieces_to_meet(endings, spring, single_bevel)
+  }
+}
+
+test "a run of one or two walls is joined up in the same way" (corner: Ending, tool: Saw) {
+  expect_pieces_to_meet([:butt], 38.0, tool)
+  expect_pieces_to_meet([corner, :butt], 38.0, tool)
+  expect_pieces_to_meet([:butt, corner], 38.0, tool)
+}
+
+type FewSides = Int where 3 <= it <= 20
+
+test "a regular room gets crown's answer" (
+  sides: FewSides,
+  is_outside: Bool,
+  spring: Spring,
+  tool: Saw,
+) {
+  degrees: CornerAngle = 180.0 - 360.0 / F64(sides)
+  (ending, shape): (Ending, Shape) = if is_outside {
+    (:outside(degrees), :outside_crown(spring))
+  } else {
+    (:inside(degrees), :inside_crown(spring))
+  }
+
+  text = answer(plan_with(List.filled(sides, ending)), spring, tool)
+  crown = report.new(Joint { sides, shape }, tool, plank).text()
+  crown_rows = rows_under(crown, "End")
+  for at, row in rows_under(text, "Corner") { expect row[3..] == crown_rows[at % 2][1..] }
+  expect text.contains("Out of reach") == crown.contains("No setting")
+  expect text.lines().last_items(4) == crown.lines().last_items(4)
+}
+
+test "each dial's gap is its largest, even if those are at different corners" {
+  stock = Board { width: 100, thickness: 100, unit: :millimeters }
+  text = answer(plan_with([:inside(180.0), :butt, :outside(90.0)]), 0.0, single_bevel, stock)
+  expect text.lines().last_items(3)
+    == ["  miter  0.349 mm", "  bevel  0.494 mm", "The bevel matters most."]
+}
+
+test "a butt doesn't count toward the gap, but a straight corner does" {
+  expect answer(plan_with([:outside(90.0), :butt]), 0.0).contains("  miter  0.247 mm\n")
+  expect answer(plan_with([:outside(180.0), :butt]), 0.0).contains("  miter  0.349 mm\n")
+  expect not answer(plan_with([:butt, :butt]), 0.0).contains("gap")
+}
+
+test "a blank goes by the true cut, in the walls' unit, and the printed blanks are added up" {
+  stock = Board { width: 3.5, thickness: 0.5, unit: :inches }
+  text = answer("a 100.4mm outside 20\nb 100.4mm butt\nc 0.4mm butt", 0.0, single_bevel, stock)
+  expect rows_under(text, "Blank")
+    == [["a", "100 mm", "173 mm"], ["b", "100 mm", "173 mm"], ["c", "0 mm", "1 mm"]]
+  expect text.contains("Molding needed: 347 mm,")
+}
+
+test "the first wall is too short if it meets the last one's corner" {
+  expect answer(
+    "\na 150mm inside 90\nb 900mm butt\nc 900mm inside 90",
+    38.0,
+  ) fails Refusal.bad_line(2, :too_short)
+  expect answer("\na 150mm inside 90\nb 900mm inside 90\nc 900mm butt", 38.0) succeeds
+}
+
+test "a name can't send commands to the terminal" {
+  text = answer("a\u{1b}[2J 3000mm inside 10\nb 3000mm butt", 38.0)
+  expect text.contains("shown: a\u{fffd}[2J, right end") and not text.contains("\u{1b}")
+}
