@@ -6,7 +6,7 @@
 import ./board { Board, Extent, Unit }
 import ./ending { Ending }
 import ./joint { Spring }
-import ./tape { Billionths, Steps, one_unit, tolerance }
+import ./tape { Billionths, Steps, one_unit, step_size, tolerance }
 
 // Returns how far the face's top edge runs past the end of the wall, in billionths of `unit`. It's
 // negative at an inside corner.
@@ -19,9 +19,25 @@ pub fn overhang(ending: Ending, spring: Spring, stock: Board, unit: Unit) -> Bil
 
 // Takes the wall's length and each end's overhang. Returns none if the two cuts meet or cross.
 pub fn shortest(length: Extent, left: Billionths, right: Billionths, unit: Unit) -> Steps? {
+  claim (result is none) == (length.units < 1000 or length.units + left + right < 1000)
+
+  // The blank holds the piece, and one step shorter wouldn't.
+  claim if result is some(steps) {
+    holds_piece(steps * step_size(unit), length.units, left, right)
+      and not holds_piece((steps - 1) * step_size(unit), length.units, left, right)
+  }
+
   back_edge = i128(length.units)
   face_edge = back_edge + left + right
   if min(back_edge, face_edge) < tolerance { return none }
 
   tape.round_up(back_edge + max(left, 0) + max(right, 0), unit)
+}
+
+// Whether a board reaches from the start of either edge to the stop of either, or falls short by
+// under a millionth of the unit. Positions are measured from the wall's left end.
+spec fn holds_piece(board: Int, wall: Int, left: Int, right: Int) -> Bool {
+  every start in [0, -left] {
+    every stop in [wall, wall + right] { stop - start - board < 1000 }
+  }
 }

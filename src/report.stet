@@ -140,7 +140,7 @@ fn verdict(rates: Sensitivity) -> Str {
   "Both dials matter about equally."
 }
 
-spec fn end_word(end: End) -> [u8] {
+pub spec fn end_word(end: End) -> [u8] {
   if end == :left { "left" } else { "right" }
 }
 

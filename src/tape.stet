@@ -11,7 +11,15 @@ pub const one_unit = 1_000_000_000
 // A difference under this, which is a millionth of the unit, doesn't count.
 pub const tolerance = 1000
 
+// How many billionths a step is. This doesn't go by Unit's table.
+pub spec fn step_size(unit: Unit) -> Int {
+  if unit == :inches { 62_500_000 } else { 1_000_000_000 }
+}
+
 pub fn nearest(length: Extent, unit: Unit) -> Steps {
+  // It's off by half a step at most, and a tie goes up.
+  claim -step_size(unit) < 2 * (result * step_size(unit) - length.units) <= step_size(unit)
+
   (i128(length.units) * unit.steps + one_unit / 2) / one_unit
 }
 
