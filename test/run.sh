@@ -54,3 +54,15 @@ if [ -c /dev/full ]; then
     done
   done
 fi
+
+# A room's plan comes from standard input.
+printf 'niche 15/16in butt\n' > plan
+check 0 'niche  15/16 in  15/16 in' room --spring 38 < plan
+check 2 'miter: the plan has no walls' room --spring 38 < /dev/null
+if [ -c /dev/full ]; then check_full_disk room --spring 38 < plan; fi
+
+# A plan has no limit on its walls. These are the longest that can be given, and the board is the
+# largest, so that each blank is more than a Length holds.
+awk 'BEGIN { for (n = 1; n <= 100000; n++) print "w" n " 9223372036mm outside 10" }' > plan
+check 1 'Molding needed: 758307258587400000 mm, before kerfs and waste.' \
+  room --spring 45 --board 9223372036x9223372036in < plan
