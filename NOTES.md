@@ -36,6 +36,8 @@ None.
   proper angles and pushed together. That's the worst case, since the errors can also cancel.
 - The gap is quoted as a rate at the true cut, even if that's out of reach. The gap that the closest
   setting leaves isn't given.
+- So rule 5 is about that rate. At a room's sharpest corner, the gap over a whole tenth is up to
+  about 2% more or less than the quote.
 - The gap is for a 100 by 19 mm board, unless `--board` says otherwise.
 - A dial is said to matter most only if its gap is over 5% wider than the other's, before rounding.
 

@@ -1,6 +1,7 @@
 # Compound miter calculator
 Works out a saw's miter and bevel settings for hoppers, planters and crown molding. It says how to
-lay the board so that your saw can reach each cut, and which dial to set most carefully.
+lay the board so that your saw can reach each cut, and which dial to set most carefully. For a real
+room, it makes a whole cut list.
 
 Build it with `stet build -o tmp/miter`, and then run it:
 
@@ -33,10 +34,54 @@ tmp/miter hopper --sides 6 --slope 70 --miter 50,60 --bevel 45 --board 5.5x0.75i
 | `--outside` | Crown for outside corners, as around a cabinet |
 | `--miter LEFT,RIGHT` | The saw's miter limits, `50,50` by default. One number means both ways |
 | `--bevel LEFT,RIGHT` | Its bevel limits, `45,0` by default. One number means both ways |
-| `--board SIZE` | Width by thickness in `mm` or `in`, `100x19mm` by default. It only affects the gap |
+| `--board SIZE` | Width by thickness in `mm` or `in`, `100x19mm` by default. Inches may be fractions, as in `5-1/4x9/16in`. It affects the gap, and a room's blanks |
 
-It exits with 0 if the saw can make the cut, 1 if it can't and the closest settings were printed, 2
-for a refused command line, and 3 if the output couldn't be written.
+It exits with 0 if the saw can make every cut, 1 if it can't and the closest settings were printed,
+2 for a refused command line or plan, and 3 if the output couldn't be written.
+
+## A cut list for a room
+`room` takes `--spring`, `--miter`, `--bevel` and `--board`, and reads a plan from standard input.
+Each line has a wall's one-word name, its length, and what's at its right end as you face it.
+
+```
+$ cat plan
+north 3600mm inside 88.5
+breast 1400mm outside 90
+alcove 900mm butt
+$ tmp/miter room --spring 38 < plan
+Crown for a room: 38.0° spring angle, 100x19mm molding
+Saw: miter 50.0° left, 50.0° right; bevel 45.0° left, 0.0° right
+
+Wall    End    Corner         Miter        Bevel       Lay the board  At the fence  Keep
+north   left   butt           0.0°         0.0°        face up        top edge      right of blade
+north   right  inside 88.5°   32.3° right  34.4° left  face up        top edge      left of blade
+breast  left   inside 88.5°   32.3° left   34.4° left  face up        bottom edge   left of blade
+breast  right  outside 90.0°  31.6° left   33.9° left  face up        bottom edge   right of blade
+alcove  left   outside 90.0°  31.6° right  33.9° left  face up        top edge      right of blade
+alcove  right  butt           0.0°         0.0°        face up        top edge      left of blade
+
+Wall    Length   Blank
+north   3600 mm  3600 mm
+breast  1400 mm  1477 mm
+alcove  900 mm   977 mm
+Molding needed: 6054 mm, before kerfs and waste.
+
+For each 0.1° that a dial is off, the gap between two 100x19mm boards widens by:
+  miter  0.365 mm
+  bevel  0.080 mm
+The miter matters most.
+```
+
+- A corner's angle is the one between its walls, from 10 to 180. `butt` is a plain crosscut, where a
+  run stops. A wall's left end is the previous wall's right end, and the first wall's is the last's.
+- Lengths are all in `mm` or all in `in`, and inches may be fractions, as in `143-5/8in`. Blank
+  lines and lines that start with `#` are skipped.
+- **Length** is the wall's. Measure it along the bottom edge of the molding's back.
+- **Blank** is the shortest board that the piece can be cut from. An outside corner adds to it.
+- The gap is each dial's largest among the corners.
+- A plan is refused, with the line's number, for a malformed line, a repeated name, a change of
+  unit, or a wall so short that its two cuts meet. It's also refused if it's empty, or has fewer
+  than three walls and no `butt`.
 
 ## Reading the answer
 - The board always lies flat on the table. Its **face** is the side that shows, which is the outside
@@ -57,8 +102,9 @@ top edge at the fence. They end at the cells and lines of the answer. So "the cu
 that's rounded to the nearest tenth, and the limits are rounded down to a tenth. A saw that bevels
 to 11.25 is told that it can't cut 11.25, since that's 11.3 against 11.2.
 
-For any joint and any saw:
-- The left end is the mirror image of the right, and each end is planned from its own angles.
+For any joint, including each end in a room, and any saw:
+- At a corner, the left end is the mirror image of the right, and each end is planned from its own
+  angles.
 - The chosen settings are within the saw's limits.
 - However the board is laid, the angles that it's said to need make that same cut, and they're the
   settings unless the cut is out of reach. The side to keep is the piece with the cut on that end.
@@ -67,10 +113,20 @@ For any joint and any saw:
   Another setting may still leave a smaller gap.
 - Of the ways that work, or that come equally close, face up is chosen first, and then the top edge
   at the fence.
-- An end's row has that end's settings, way to lay the board and side to keep. The line on what an
-  end needs has that end's angles.
+- An end's row has that end's settings, way to lay the board and side to keep. For `hopper` and
+  `crown`, the line on what an end needs has that end's angles.
 - A dial is printed as its size to one decimal place, with `left` if it's negative and `right` if
   it's positive. It has no minus sign, and at zero it reads `0.0°`, with no direction.
+
+For any room, once its plan has been read:
+- Each wall has its own piece, in order. That piece's right end and the next one's left end, or the
+  first one's after the last, are cut for the same corner. Laid and kept as they're told, and sawn
+  at the angles that they need, they're mirror images.
+- A Length is the wall's, to the nearest millimeter or sixteenth, with ties going up.
+- Given how far the molding overhangs each end of its wall, a blank is long enough, to within a
+  millionth of the unit, and one step shorter wouldn't be. No blank is given if the two cuts meet,
+  to within that millionth. Working out the overhangs is only tested.
+- There are at least three walls, or a butt.
 
 "The same cut" and "the side to keep" are judged by src/model.stet, which says which way each dial
 turns the blade. It has no trigonometry, so it can compare two cuts but can't say that one fits a
@@ -84,9 +140,14 @@ Only tested:
   laying it may work, and the printed setting has to be the closest.
 - The gap, against one that's measured between two model boards, and which dial matters most. The
   quote is a rate, so over a whole 0.1° the true gap differs a little: by under 0.003 mm for a
-  100x19mm board, before the quote is rounded.
+  100x19mm board, before the quote is rounded. A room's corner that's sharper than 60° can differ by
+  more, up to about 2% of the quote at 10°.
+- A room's overhangs. Its blanks are compared with where the true cuts cross a model board's edges.
+- That a regular room gets the same settings as `crown` gives.
+- Reading a plan, and the line that a refusal names. Also a room's Corner column, its lines on what
+  an end needs, printing its lengths and their sum, and choosing its largest gaps.
 - Reading the command line and rounding its limits, the two lines of the heading, assembling the
   rows and lines into the answer with or without the out-of-reach notice, and the exit code.
 
 Checked on every run: fewer than three sides, and angles or limits outside their ranges, are refused
-as the command line is read.
+as the command line or the plan is read.
