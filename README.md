@@ -118,7 +118,7 @@ For any joint, including each end in a room, and any saw:
 - A dial is printed as its size to one decimal place, with `left` if it's negative and `right` if
   it's positive. It has no minus sign, and at zero it reads `0.0°`, with no direction.
 
-For any room, once its plan has been read:
+For any room that gets a cut list, starting from its walls as they were read:
 - Each wall has its own piece, in order. That piece's right end and the next one's left end, or the
   first one's after the last, are cut for the same corner. Laid and kept as they're told, and sawn
   at the angles that they need, they're mirror images.
@@ -144,8 +144,9 @@ Only tested:
   more, up to about 2% of the quote at 10°.
 - A room's overhangs. Its blanks are compared with where the true cuts cross a model board's edges.
 - That a regular room gets the same settings as `crown` gives.
-- Reading a plan, and the line that a refusal names. Also a room's Corner column, its lines on what
-  an end needs, printing its lengths and their sum, and choosing its largest gaps.
+- Reading a plan, that a good one isn't refused, and the line that a refusal names. Also a room's
+  Corner column, its lines on what an end needs, printing its lengths and their sum, and choosing
+  its largest gaps.
 - Reading the command line and rounding its limits, the two lines of the heading, assembling the
   rows and lines into the answer with or without the out-of-reach notice, and the exit code.
 
