@@ -1,7 +1,11 @@
 # Notes
 
 ## Open questions
-None.
+- Should `--support` ever turn a board face down? The ticket says to take the supported side
+  wherever there's a choice, but rule 4 says face down only if no face-up setting will do. Rule 4
+  is kept, also where a cut is out of reach and face up comes as close. So on the default saw,
+  `crown --sides 4 --spring 38 --outside --support left` still keeps both ends right of the blade,
+  though face down would put them on the left.
 
 ## Rules that must always hold
 1. Boards that I cut as I'm told fit together, to within the tenth of a degree that I can dial.
@@ -16,6 +20,8 @@ None.
    and the first. Every rule about a single joint holds for each.
 9. A blank is never too short for its piece, and one step shorter would be.
 10. A regular room gets the same settings as `crown` gives.
+11. With or without `--support`, each end of my piece comes off the saw the same shape.
+12. `--support` never changes a length, a blank, a gap or the exit code.
 
 ## Other rules
 ### Any joint
@@ -28,8 +34,10 @@ None.
 - An angle that's a tie to nine places counts as one, so 37.9499999996 is printed as 38.0.
 - The board never stands on edge against the fence. Only the four ways to lay it flat are tried, so
   `hopper --sides 3 --slope 90 --miter 60` is out of reach.
-- Of the ways to lay a board that work, or that come equally close, face up comes first, and then
-  the top edge at the fence.
+- Of the ways to lay a board that work, or that come equally close, face up comes first, then my
+  piece on the side that `--support` names, and then the top edge at the fence.
+- So a cut that's out of reach never gets a setting that's further off for the sake of the support.
+  An end that can't be on the supported side gets no warning, beyond its Keep column.
 - The closest setting is the one that leaves each dial nearest to the angle that it needs. One dial
   never makes up for the other, even if that would leave a smaller gap.
 - The gap is the widest opening when both boards are cut with errors that add up, held at their
