@@ -6,7 +6,7 @@ import ./cut_list
 import ./joint { Joint, Sides, Slope, Spring }
 import ./report
 import ./room
-import ./saw { Saw, Travel }
+import ./saw { Saw, Side, Travel }
 
 // Works out the miter and bevel settings for a hopper or for crown molding. Angles are in degrees.
 data Options {
@@ -15,6 +15,8 @@ data Options {
   miter: Travel = Travel { left: 50, right: 50 },
   // how far it bevels each way, or one angle for both
   bevel: Travel = Travel { left: 45, right: 0 },
+  // the side of the blade that has the long table, where your piece goes if there's a choice
+  support: Side?,
   // the board's width and thickness, in mm or in, for working out the gap and a room's blanks
   board: Board = Board { width: 100, thickness: 19, unit: :millimeters },
 }
@@ -43,6 +45,7 @@ Options is cli.Cli {
   command as "COMMAND",
   miter as "--miter LEFT,RIGHT",
   bevel as "--bevel LEFT,RIGHT",
+  support as "--support SIDE",
   board as "--board SIZE"
 }
 
@@ -86,7 +89,7 @@ fn main() -> u8 {
     return print_with_code(e.help.map(line => "{line.unquoted()}\n").join(""), 0)
   }
 
-  tool = Saw { miter: options.miter, bevel: options.bevel }
+  tool = Saw { miter: options.miter, bevel: options.bevel, support: options.support }
   match options.command {
     :hopper(hopper) => print_report(hopper.joint(), tool, options.board)
     :crown(crown) => print_report(crown.joint(), tool, options.board)

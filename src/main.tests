@@ -131,10 +131,11 @@ fn joint_arguments(corner: Joint) -> Text {
 test "a valid command prints its report" (corner: Joint, tool: Saw, stock: Board) with scenarios {
   miter = "--miter {tool.miter.left},{tool.miter.right}"
   bevel = "--bevel {tool.bevel.left},{tool.bevel.right}"
+  support = if tool.support is some(side) { " --support {side.name}" } else { "" }
   stdout = report.new(corner, tool, stock).text()
   exit_code = if stdout.contains("No setting") { 1 } else { 0 }
   with_tool(() => {
-    expect run_command("{joint_arguments(corner)} {miter} {bevel} --board {stock}")
+    expect run_command("{joint_arguments(corner)} {miter} {bevel}{support} --board {stock}")
       == CommandResult { exit_code, stdout }
   })
 }
@@ -416,5 +417,32 @@ test "a plan that's refused prints nothing but the reason" with scenarios {
   with_tool(() => {
     expect run_command("room --spring 38", input)
       == CommandResult { exit_code: 2, stderr: "miter: {reason}\n" }
+  })
+}
+
+test "the saw's line says which side has the support" with scenarios {
+  command = each("hopper --sides 6 --slope 70", "crown --sides 4 --spring 38", "room --spring 38")
+  side = each("left", "right")
+  with_tool(() => {
+    expect run_command("{command} --support {side}", "niche 900mm butt\n").stdout.lines()[1]
+      == "Saw: miter 50.0° left, 50.0° right; bevel 45.0° left, 0.0° right; support on the {side}"
+  })
+}
+
+test "a support that isn't left or right is refused" with scenarios {
+  command = each("hopper --sides 6 --slope 70", "crown --sides 4 --spring 38", "room --spring 38")
+  with_tool(() => {
+    for value in [" both", " none", " Left", " l", " left,right", " 0", "="] {
+      expect_refusal("{command} --support{value}", "--support has to be one of left, right")
+    }
+  })
+}
+
+test "the help lists the support" with scenarios {
+  with_tool(() => {
+    for command in ["", "hopper ", "crown ", "room "] {
+      help = run_command("{command}--help").stdout
+      expect help.contains("  --support SIDE  ") and help.contains("(one of left, right)")
+    }
   })
 }

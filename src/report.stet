@@ -70,7 +70,8 @@ fn joint_line(corner: Joint) -> Text {
 }
 
 pub fn saw_line(tool: Saw) -> Text {
-  "Saw: miter {travel_text(tool.miter)}; bevel {travel_text(tool.bevel)}\n"
+  support = if tool.support is some(side) { "; support on the {side.name}" } else { "" }
+  "Saw: miter {travel_text(tool.miter)}; bevel {travel_text(tool.bevel)}{support}\n"
 }
 
 fn travel_text(travel: Travel) -> Text {

@@ -8,7 +8,8 @@ pub type Limit = Degrees where 0 <= it <= 90
 // How far a dial turns each way from square.
 pub data Travel { left: Limit, right: Limit }
 
-pub data Saw { miter: Travel, bevel: Travel }
+// `support` is the side of the blade that has the long table, if only one side does.
+pub data Saw { miter: Travel, bevel: Travel, support: Side? = none }
 
 pub Travel is Shown {
   fn text(self) -> Text { "{@left},{@right}" }
