@@ -79,7 +79,7 @@ fn plan_piece(layout: Room, at: Size, spring: Spring, tool: Saw, stock: Board) -
 }
 
 fn plan_end(ending: Ending, end: End, spring: Spring, tool: Saw) -> PieceEnd {
-  PieceEnd { ending, plan: tool.plan(ending.exact_cut(spring).setting(end)) }
+  PieceEnd { ending, plan: tool.plan(ending.exact_cut(spring).setting(end), end) }
 }
 
 fn Piece.end(self, end: End) -> PieceEnd {
@@ -184,7 +184,7 @@ fn CutList.largest_rates(self) -> Sensitivity? {
 
 spec fn is_planned(cut_end: PieceEnd, end: End, spring: Spring, tool: Saw) -> Bool {
   cut_end.ending.exact_cut(spring).setting(end) returns _
-    and cut_end.plan == tool.plan(cut_end.ending.exact_cut(spring).setting(end))
+    and cut_end.plan == tool.plan(cut_end.ending.exact_cut(spring).setting(end), end)
 }
 
 // Whether two ends are at the same corner, and leave mirror images when each is laid and kept as

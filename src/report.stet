@@ -11,19 +11,19 @@ pub type Report { corner: Joint, saw: Saw, stock: Board, left: Plan, right: Plan
   // Whatever is printed as a setting is one that the saw reaches.
   claim reaches(@saw, @left.dialed) and reaches(@saw, @right.dialed)
   // Each end has the plan for its own cut.
-  claim if @corner.setting(:left) returns cut { @left == @saw.plan(cut) }
-  claim if @corner.setting(:right) returns cut { @right == @saw.plan(cut) }
+  claim if @corner.setting(:left) returns cut { @left == @saw.plan(cut, :left) }
+  claim if @corner.setting(:right) returns cut { @right == @saw.plan(cut, :right) }
 
 pub fn new(corner: Joint, tool: Saw, stock: Board) -> Report {
   claim identical(result.corner, corner) and result.saw == tool and result.stock == stock
 
-  left = tool.plan(corner.setting(:left))
-  right = tool.plan(corner.setting(:right))
+  left = tool.plan(corner.setting(:left), :left)
+  right = tool.plan(corner.setting(:right), :right)
   Report { corner, saw: tool, stock, left, right }
 }
 
 fn Report.plan(self, end: End) -> Plan {
-  claim if @corner.setting(end) returns cut { result == @saw.plan(cut) }
+  claim if @corner.setting(end) returns cut { result == @saw.plan(cut, end) }
 
   match end {
     :left => @left

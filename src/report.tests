@@ -95,9 +95,12 @@ test "a saw that only just reaches, or just falls short, gets the best that it c
     Joint { sides: 4, shape: :hopper(0.0) },
     Joint { sides: 16, shape: :hopper(90.0) },  // Its bevel is a tie, at 11.25.
   )
+  support: saw.Side? = each(none, some(saw.Side.left), some(saw.Side.right))
   needed = ways_to_cut(true_surface(corner, :right))[0]
   for miter in travels_near(needed.miter) {
-    for bevel in travels_near(needed.bevel) { expect_honest_report(corner, Saw { miter, bevel }) }
+    for bevel in travels_near(needed.bevel) {
+      expect_honest_report(corner, Saw { miter, bevel, support })
+    }
   }
 }
 

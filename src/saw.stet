@@ -97,8 +97,16 @@ fn Saw.plan_for(self, placement: Placement, face_up: Setting) -> Plan {
   Plan { placement, needed, dialed }
 }
 
-// Chooses how to make the cut that `face_up` makes. Of equally close plans, it takes the first.
-pub fn Saw.plan(self, face_up: Setting) -> Plan {
+// The plan with the lowest rank is the best. The support is never a reason to miss the cut by more,
+// or to turn the board face down.
+fn Saw.rank(self, plan: Plan, end: End) -> (Degrees, Bool, Bool) {
+  hangs_off = @support is some(side) and side != plan.placement.kept_side(end)
+  (plan.shortfall(), plan.placement.is_flipped, hangs_off)
+}
+
+// Chooses how to make the cut that `face_up` makes on this end. Of plans with the same rank, it
+// takes the first.
+pub fn Saw.plan(self, face_up: Setting, end: End) -> Plan {
   // The saw reaches the setting that's given, and `needed` is the same cut as was asked for.
   claim reaches(self, result.dialed)
   claim result.needed == result.placement.equivalent(face_up)
@@ -123,7 +131,7 @@ pub fn Saw.plan(self, face_up: Setting) -> Plan {
   // Every way of laying the board that's preferred would leave a dial further off.
   claim every way: Placement {
     every other: Setting {
-      if is_preferred(way, result.placement) and reaches(self, other) {
+      if is_preferred(self, end, way, result.placement) and reaches(self, other) {
         is_closer(result, way.equivalent(face_up), other)
       }
     }
@@ -132,7 +140,7 @@ pub fn Saw.plan(self, face_up: Setting) -> Plan {
   var best = @plan_for(:face_up, face_up)
   for placement in Placement.all {
     plan = @plan_for(placement, face_up)
-    if plan.shortfall() < best.shortfall() { best = plan }
+    if @rank(plan, end) < @rank(best, end) { best = plan }
   }
 
   best
@@ -143,9 +151,20 @@ pub spec fn reaches(saw: Saw, setting: Setting) -> Bool {
     and -saw.bevel.left <= setting.bevel <= saw.bevel.right
 }
 
-// Face up comes first, and then the top edge at the fence. This doesn't go by the table's order.
-spec fn is_preferred(way: Placement, other: Placement) -> Bool {
+// Whether the saw has a support, and the piece on that side is the one that's cut on this end.
+spec fn is_supported(saw: Saw, end: End, way: Placement) -> Bool {
+  saw.support is some(side)
+    and (sawn_surface(way, side, Setting { miter: 0, bevel: 0 }).x > 0) == (end == :right)
+}
+
+// Face up comes first, then the piece on the support, and then the top edge at the fence. This
+// doesn't go by the table's order.
+spec fn is_preferred(saw: Saw, end: End, way: Placement, other: Placement) -> Bool {
   if way.is_flipped != other.is_flipped { return other.is_flipped }
+  if is_supported(saw, end, way) != is_supported(saw, end, other) {
+    return is_supported(saw, end, way)
+  }
+
   way.has_top_at_fence and not other.has_top_at_fence
 }
 

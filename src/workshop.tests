@@ -90,7 +90,7 @@ fn on_dial(degrees: F64) -> F64 {
 }
 
 // Returns how a saw with no limits would cut this surface, for each way to lay the board. They're
-// in the order that NOTES.md prefers them.
+// in the order that NOTES.md prefers them on a saw with no support.
 pub fn true_ways_to_cut(wanted: Vec3<F64>) -> List<Instructions> {
   var ways = List<Instructions>()
   for is_face_up in [true, false] {
@@ -122,6 +122,12 @@ fn can_dial(tool: Saw, way: Instructions) -> Bool {
   overshoot(way.miter, tool.miter) == 0.0 and overshoot(way.bevel, tool.bevel) == 0.0
 }
 
+// Puts the ways that have the piece on the support first, among those with the same face up.
+fn by_preference(ways: [Instructions], tool: Saw) -> List<Instructions> {
+  side = tool.support else return copy ways
+  ways.sorted_by(way => (not way.is_face_up, way.is_left_of_blade != (side == :left)))
+}
+
 // Takes an end's row, and what the end is said to need if it's called out of reach.
 pub fn expect_best_way(
   told: Instructions,
@@ -129,7 +135,7 @@ pub fn expect_best_way(
   wanted: Vec3<F64>,
   tool: Saw,
 ) {
-  ways = ways_to_cut(wanted)
+  ways = by_preference(ways_to_cut(wanted), tool)
   is_out_of_reach = not ways.any(way => can_dial(tool, way))
   chosen = ways.find_where(
     way => told == Instructions { ..way, miter: told.miter, bevel: told.bevel }
