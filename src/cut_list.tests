@@ -1,9 +1,10 @@
 // Types a plan, and judges the printed answer by the models and by what `crown` prints.
 import ./ending { CornerAngle }
 import ./joint { Joint, Shape }
-import ./saw { Travel }
+import ./saw { Side, Travel }
 import ./workshop {
-  expect_best_way, halving_surface, misfit, read_cells, saw_board, split_row, with_angles,
+  expect_best_way, expect_same_shape, halving_surface, misfit, read_cells, saw_board, split_row,
+  with_angles, with_even_bevel,
 }
 
 const plank = Board { width: 100, thickness: 19, unit: :millimeters }
@@ -41,6 +42,8 @@ fn rows_under(text: Str, column: Str) -> List<List<Str>> {
   stop = rest.find_where(line => split_row(line).size < 2) else panic("a table is never last")
   rest[..stop].map(line => split_row(line))
 }
+
+fn lengths_and_gaps(text: Str) -> Str { text.cut_text("Blank\n").1 else panic("there's no table") }
 
 // Returns the angles that an end is said to need, if it has such a line.
 fn needed_angles(text: Str, name: Str, end: End) -> Str? {
@@ -112,6 +115,29 @@ test "a run of one or two walls is joined up in the same way" (corner: Ending, t
   expect_pieces_to_meet([:butt], 38.0, tool)
   expect_pieces_to_meet([corner, :butt], 38.0, tool)
   expect_pieces_to_meet([:butt, corner], 38.0, tool)
+}
+
+test "the support changes no end's shape, no length, blank or gap, nor what's in reach" (
+  endings: Endings,
+  spring: Spring,
+  drawn: Saw,
+  side: Side,
+) {
+  layout = room.read(plan_with(endings))
+  for tool in [drawn, with_even_bevel(drawn)] {
+    before = new(layout, spring, Saw { ..tool, support: none }, plank)
+    after = new(layout, spring, Saw { ..tool, support: side }, plank)
+    expect after.is_exact() == before.is_exact()
+    expect lengths_and_gaps(after.text()) == lengths_and_gaps(before.text())
+
+    before_text = before.text()
+    before_rows = rows_under(before_text, "Corner")
+    for at, row in rows_under(after.text(), "Corner") {
+      expect_same_shape(read_cells(before_rows[at][3..]), read_cells(row[3..]))
+    }
+
+    expect_pieces_to_meet(endings, spring, Saw { ..tool, support: side })
+  }
 }
 
 type FewSides = Int where 3 <= it <= 20

@@ -438,6 +438,21 @@ test "a support that isn't left or right is refused" with scenarios {
   })
 }
 
+test "the support doesn't change the exit code" with scenarios {
+  (command, input, exit_code) = each(
+    ("crown --sides 4 --spring 38 --outside", "", 0),
+    ("hopper --sides 3 --slope 90", "", 1),
+    ("room --spring 38", "a 900mm outside 90\nb 900mm butt\n", 0),
+    ("room --spring 38", "a 900mm inside 45\nb 900mm butt\n", 1),
+    ("room --spring 38", "a 50mm inside 90\nb 900mm butt\n", 2),
+  )
+  with_tool(() => {
+    for support in ["", " --support left", " --support right"] {
+      expect run_command("{command}{support}", input).exit_code == exit_code
+    }
+  })
+}
+
 test "the help lists the support" with scenarios {
   with_tool(() => {
     for command in ["", "hopper ", "crown ", "room "] {

@@ -1,9 +1,10 @@
 // Follows the printed instructions on a model of a saw, and holds the board up to its corner. The
 // model uses nothing of the program's but its text.
 import vectors { Vec3, vec3 }
+import ./saw { Side }
 import ./workshop {
-  Instructions, expect_best_way, halving_surface, misfit, read_cells, saw_board, split_row,
-  true_ways_to_cut, ways_to_cut, with_angles,
+  Instructions, expect_best_way, expect_same_shape, halving_surface, misfit, read_cells, saw_board,
+  split_row, true_ways_to_cut, ways_to_cut, with_angles, with_even_bevel,
 }
 
 const plank = Board { width: 100, thickness: 19, unit: :millimeters }
@@ -95,12 +96,30 @@ test "a saw that only just reaches, or just falls short, gets the best that it c
     Joint { sides: 4, shape: :hopper(0.0) },
     Joint { sides: 16, shape: :hopper(90.0) },  // Its bevel is a tie, at 11.25.
   )
-  support: saw.Side? = each(none, some(saw.Side.left), some(saw.Side.right))
+  support: Side? = each(none, some(Side.left), some(Side.right))
   needed = ways_to_cut(true_surface(corner, :right))[0]
   for miter in travels_near(needed.miter) {
     for bevel in travels_near(needed.bevel) {
       expect_honest_report(corner, Saw { miter, bevel, support })
     }
+  }
+}
+
+test "the support changes no end's shape, nor the gap, nor what's in reach" (
+  corner: Joint,
+  drawn: Saw,
+  side: Side,
+) {
+  for tool in [drawn, with_even_bevel(drawn)] {
+    before = new(corner, Saw { ..tool, support: none }, plank)
+    after = new(corner, Saw { ..tool, support: side }, plank)
+    expect after.is_exact() == before.is_exact()
+    expect after.text().lines().last_items(4) == before.text().lines().last_items(4)
+    for end in End.all {
+      expect_same_shape(read_instructions(before.text(), end), read_instructions(after.text(), end))
+    }
+
+    expect_honest_report(corner, Saw { ..tool, support: side })
   }
 }
 

@@ -154,3 +154,15 @@ pub fn expect_best_way(
     if at < chosen { expect miter_off < miter_past or bevel_off < bevel_past }
   }
 }
+
+// Takes an end's row with no support, and its row with one.
+pub fn expect_same_shape(before: Instructions, after: Instructions) {
+  expect misfit(saw_board(before), saw_board(after)) < 1e-9
+  expect after.is_face_up == before.is_face_up
+  if after.is_left_of_blade == before.is_left_of_blade { expect after == before }
+}
+
+// A generated saw seldom bevels as far each way, which gives a cut that's out of reach a choice.
+pub fn with_even_bevel(tool: Saw) -> Saw {
+  Saw { ..tool, bevel: Travel { left: tool.bevel.left, right: tool.bevel.left } }
+}

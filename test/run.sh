@@ -20,6 +20,8 @@ check 0 'right  31.6° right  33.9° left  face up        top edge      left of 
   crown --sides 4 --spring 38
 check 0 'right  31.6° left   33.9° left  face up        bottom edge   right of blade' \
   crown --sides 4 --spring 38 --outside
+check 0 'left   31.6° left   33.9° right  face up        top edge      right of blade' \
+  crown --sides 4 --spring 38 --bevel 45 --support right
 check 1 "No setting within the saw's limits makes this cut. The closest are:" \
   hopper --sides 3 --slope 90
 check 2 'miter: --sides: a joint needs at least 3 sides (see --help)' \
@@ -66,3 +68,5 @@ if [ -c /dev/full ]; then check_full_disk room --spring 38 < plan; fi
 awk 'BEGIN { for (n = 1; n <= 100000; n++) print "w" n " 9223372036mm outside 10" }' > plan
 check 1 'Molding needed: 758307258587400000 mm, before kerfs and waste.' \
   room --spring 45 --board 9223372036x9223372036in < plan
+check 1 'Molding needed: 758307258587400000 mm, before kerfs and waste.' \
+  room --spring 45 --board 9223372036x9223372036in --bevel 45 --support left < plan
