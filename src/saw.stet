@@ -111,6 +111,10 @@ pub fn Saw.plan(self, face_up: Setting, end: End) -> Plan {
   claim reaches(self, result.dialed)
   claim result.needed == result.placement.equivalent(face_up)
 
+  // A dial may stop short, but it never goes too far or the wrong way.
+  claim is_toward(result.dialed.miter, result.needed.miter)
+  claim is_toward(result.dialed.bevel, result.needed.bevel)
+
   // It gives up only if no way of laying the board would do.
   claim result.is_exact() == any way: Placement { reaches(self, way.equivalent(face_up)) }
 
@@ -146,6 +150,28 @@ pub fn Saw.plan(self, face_up: Setting, end: End) -> Plan {
   best
 }
 
+// Naming a support does no harm, even to a cut that's out of reach.
+pub proof fn support_only_turns_the_board(saw: Saw, face_up: Setting, end: End) {
+  spec before = Saw { ..saw, support: none }.plan(face_up, end)
+  spec after = saw.plan(face_up, end)
+  claim shape(after, end) == shape(before, end)
+  claim after.is_exact() == before.is_exact()
+  claim after.placement.is_flipped == before.placement.is_flipped
+
+  // A plan only changes if that moves the piece onto the support.
+  claim if after != before {
+    is_supported(saw, end, after.placement) and not is_supported(saw, end, before.placement)
+  }
+
+  prove is_as_close(before, after.needed, after.dialed)
+  prove is_as_close(after, before.needed, before.dialed)
+}
+
+// Returns the surface that's left on the piece when it's laid, sawn and kept as it's told.
+spec fn shape(plan: Plan, end: End) -> model.Direction {
+  sawn_surface(plan.placement, plan.placement.kept_side(end), plan.dialed)
+}
+
 pub spec fn reaches(saw: Saw, setting: Setting) -> Bool {
   -saw.miter.left <= setting.miter <= saw.miter.right
     and -saw.bevel.left <= setting.bevel <= saw.bevel.right
@@ -166,6 +192,10 @@ spec fn is_preferred(saw: Saw, end: End, way: Placement, other: Placement) -> Bo
   }
 
   way.has_top_at_fence and not other.has_top_at_fence
+}
+
+spec fn is_toward(dialed: Dial, needed: Dial) -> Bool {
+  0 <= dialed <= needed or needed <= dialed <= 0
 }
 
 spec fn distance(a: Degrees, b: Degrees) -> Int { max(a.units - b.units, b.units - a.units) }
