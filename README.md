@@ -34,14 +34,21 @@ tmp/miter hopper --sides 6 --slope 70 --miter 50,60 --bevel 45 --board 5.5x0.75i
 | `--outside` | Crown for outside corners, as around a cabinet |
 | `--miter LEFT,RIGHT` | The saw's miter limits, `50,50` by default. One number means both ways |
 | `--bevel LEFT,RIGHT` | Its bevel limits, `45,0` by default. One number means both ways |
+| `--support SIDE` | `left` or `right`: the side of the blade that has the long table, as you stand at the saw |
 | `--board SIZE` | Width by thickness in `mm` or `in`, `100x19mm` by default. Inches may be fractions, as in `5-1/4x9/16in`. It affects the gap, and a room's blanks |
+
+With `--support`, each end is laid with your piece on that side wherever there's a choice, even if
+the bottom edge then goes at the fence. It's never a reason to turn the board face down, or to miss
+a cut by more. So a saw that bevels only one way seldom has a choice, and the Keep column may still
+name the other side.
 
 It exits with 0 if the saw can make every cut, 1 if it can't and the closest settings were printed,
 2 for a refused command line or plan, and 3 if the output couldn't be written.
 
 ## A cut list for a room
-`room` takes `--spring`, `--miter`, `--bevel` and `--board`, and reads a plan from standard input.
-Each line has a wall's one-word name, its length, and what's at its right end as you face it.
+`room` takes `--spring`, `--miter`, `--bevel`, `--support` and `--board`, and reads a plan from
+standard input. Each line has a wall's one-word name, its length, and what's at its right end as you
+face it.
 
 ```
 $ cat plan
@@ -111,8 +118,11 @@ For any joint, including each end in a room, and any saw:
 - A cut is judged out of reach exactly when no setting within the limits makes it, in any of the
   four ways to lay a board flat. Then no setting that the saw has is closer on either dial.
   Another setting may still leave a smaller gap.
-- Of the ways that work, or that come equally close, face up is chosen first, and then the top edge
-  at the fence.
+- Of the ways that work, or that come equally close, face up is chosen first, then the piece on the
+  support if there is one, and then the top edge at the fence.
+- With or without `--support`, an end comes off the saw the same shape, even if it's out of reach.
+  The support doesn't change which face is up, or whether the end is in reach. An end's row only
+  changes if that moves the piece onto the support.
 - An end's row has that end's settings, way to lay the board and side to keep. For `hopper` and
   `crown`, the line on what an end needs has that end's angles.
 - A dial is printed as its size to one decimal place, with `left` if it's negative and `right` if
@@ -144,6 +154,7 @@ Only tested:
   more, up to about 2% of the quote at 10°.
 - A room's overhangs. Its blanks are compared with where the true cuts cross a model board's edges.
 - That a regular room gets the same settings as `crown` gives.
+- That `--support` changes no printed length, blank or gap, and no exit code.
 - Reading a plan, that a good one isn't refused, and the line that a refusal names. Also a room's
   Corner column, its lines on what an end needs, printing its lengths and their sum, and choosing
   its largest gaps.
