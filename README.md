@@ -104,17 +104,20 @@ The miter matters most.
   add up. If they're off in opposite senses, they cancel.
 
 ## What's proved, and what's tested
-The proofs start from the two rounded angles that cut a board's right end, with its face up and its
-top edge at the fence. They end at the cells and lines of the answer. So "the cut" below is the one
-that's rounded to the nearest tenth, and the limits are rounded down to a tenth. A saw that bevels
-to 11.25 is told that it can't cut 11.25, since that's 11.3 against 11.2.
+Working out a corner's miter and bevel is only tested, and so is whether the boards fit. The proofs
+take those two angles as given, and cover how they're turned into instructions for your saw. They
+don't rule out a crash.
 
-For any joint, including each end in a room, and any saw:
-- At a corner, the left end is the mirror image of the right, and each end is planned from its own
-  angles.
-- The chosen settings are within the saw's limits.
-- However the board is laid, the angles that it's said to need make that same cut, and they're the
-  settings unless the cut is out of reach. The side to keep is the piece with the cut on that end.
+Below, "the cut" has its angles rounded to the nearest tenth, and the saw's limits are rounded down
+to a tenth. So a saw that bevels to 11.25 is told that it can't cut 11.25, since that's 11.3 against
+11.2. The proofs rely on src/model.stet to say which way each dial turns the blade.
+
+Proved for any saw and any joint, including each end in a room:
+- The two ends that meet at a corner need cuts that are mirror images.
+- The settings are within the saw's limits.
+- With the board laid as you're told, the settings make the cut, unless it's out of reach. If it is,
+  the angles that the end needs would make it.
+- The side to keep is your piece, and not the offcut.
 - A cut is judged out of reach exactly when no setting within the limits makes it, in any of the
   four ways to lay a board flat. Then no setting that the saw has is closer on either dial.
   Another setting may still leave a smaller gap.
@@ -125,39 +128,35 @@ For any joint, including each end in a room, and any saw:
   changes if that moves the piece onto the support.
 - An end's row has that end's settings, way to lay the board and side to keep. For `hopper` and
   `crown`, the line on what an end needs has that end's angles.
-- A dial is printed as its size to one decimal place, with `left` if it's negative and `right` if
-  it's positive. It has no minus sign, and at zero it reads `0.0°`, with no direction.
+- A setting is printed to one decimal place, with its direction and no minus sign. Zero reads
+  `0.0°`, with no direction.
 
-For any room that gets a cut list, starting from its walls as they were read:
-- Each wall has its own piece, in order. That piece's right end and the next one's left end, or the
-  first one's after the last, are cut for the same corner. Laid and kept as they're told, and sawn
-  at the angles that they need, they're mirror images.
-- A Length is the wall's, to the nearest millimeter or sixteenth, with ties going up.
-- Given how far the molding overhangs each end of its wall, a blank is long enough, to within a
-  millionth of the unit, and one step shorter wouldn't be. No blank is given if the two cuts meet,
-  to within that millionth. Working out the overhangs is only tested.
+Proved for any room that gets a cut list, starting from its walls as they were read:
+- Each wall has its own piece, in order. That piece's right end and the next one's left end are cut
+  for the same corner, including where the last wall meets the first.
+- A wall's length is rounded to the nearest millimeter or sixteenth, with ties going up.
+- A blank holds the wall's length and the molding's overhang at each end, to within a millionth of
+  the unit. One millimeter or sixteenth less wouldn't. No blank is given if the two cuts meet, to
+  within that millionth.
 - There are at least three walls, or a butt.
 
-"The same cut" and "the side to keep" are judged by src/model.stet, which says which way each dial
-turns the blade. It has no trigonometry, so it can compare two cuts but can't say that one fits a
-corner. The proofs cover calls that return, and don't rule out a crash.
+Working out the overhangs is only tested, and so is printing the Length and Blank columns and their
+total.
 
 Only tested:
-- The two angles that the proofs start from, and their rounding. They're compared with the textbook
-  formulas.
-- The whole answer. It's read back and followed on a second model, of the saw and the corner, which
-  does use trigonometry. The board has to fit. If the cut is said to be out of reach, no way of
-  laying it may work, and the printed setting has to be the closest.
+- A corner's miter and bevel, and their rounding. They're compared with the textbook formulas.
+- The whole answer. It's read back and followed on a separate model of the saw and the corner, where
+  the board has to fit. If the cut is said to be out of reach, no way of laying it may work, and the
+  printed setting has to be the closest.
 - The gap, against one that's measured between two model boards, and which dial matters most. The
   quote is a rate, so over a whole 0.1° the true gap differs a little: by under 0.003 mm for a
   100x19mm board, before the quote is rounded. A room's corner that's sharper than 60° can differ by
   more, up to about 2% of the quote at 10°.
-- A room's overhangs. Its blanks are compared with where the true cuts cross a model board's edges.
+- A room's blanks, against where the true cuts cross a model board's edges.
 - That a regular room gets the same settings as `crown` gives.
 - That `--support` changes no printed length, blank or gap, and no exit code.
 - Reading a plan, that a good one isn't refused, and the line that a refusal names. Also a room's
-  Corner column, its lines on what an end needs, printing its lengths and their sum, and choosing
-  its largest gaps.
+  Corner column, its lines on what an end needs, and choosing its largest gaps.
 - Reading the command line and rounding its limits, the two lines of the heading, assembling the
   rows and lines into the answer with or without the out-of-reach notice, and the exit code.
 
