@@ -31,3 +31,37 @@ These gaps were tried too, but the owner has already settled them as built:
   leave 17.3 mm.
 - `hopper --sides 16 --slope 90 --bevel 11.25` is called out of reach because of rounding, and
   `hopper --sides 3 --slope 90 --miter 60` because the board never stands on edge.
+
+## 2027-01-07, at 760de93
+No bug was found. This review looked where the one above didn't.
+
+### What was tried
+- Rounding, by sweeps that land on the ties. Every twentieth of a degree of corner at every half
+  degree of spring, 615,581 in all, has the miter and bevel that 40-digit arithmetic gives. The
+  lengths and blanks of 32,000 walls agree with exact fractions, also where the board is in the
+  other unit. Each of the 901 limits is read as it's typed.
+- 1,104 regular rooms, of 3 to 3,600 walls, against `crown`. The rows, gaps and exit codes agreed.
+- A plan typed at a terminal, sent slowly, sent through a non-blocking pipe, or that's a folder. A
+  slow reader, a closed output, a limit on the file's size, and a signal while reading or writing.
+  No answer that was cut short exited with 0.
+- What a woodworker might type: feet, `cm`, `12 3/4in`, `1,200mm`, `52/38`, `outside 270` and
+  `--outside=false`. Also UTF-16, no-break spaces, CR alone as the line ending, and a plan's file
+  given as an argument. Each is refused with 2.
+
+### For the owner to decide
+Each of these is as a ticket or README.md says, but could spoil a board. The two above are still
+open.
+1. **A plan that has lost a wall or its `butt` is cut as a closed room, with no warning.** Three
+   walls that each end in `inside 90` exit with 0, though no room closes that way. If the last was
+   meant as `butt`, both ends of the run get a miter in place of a square cut. A wall that's named
+   `#2` is skipped as a comment, so the next wall's left end is cut for the wrong corner. The angles
+   needn't add up, but should a closed room warn when they're out by as much as a whole corner?
+2. **A board that's given thickness first, as timber often is, gets the wrong blanks.** With
+   `--spring 52 --board 19x100mm`, an 800 mm wall between two `outside 90` corners gets a blank of
+   954 mm. The 100x19mm molding that was meant needs 981 mm. The verdict also changes, from the
+   miter to the bevel. Should a board that's thicker than it's wide get a warning?
+3. **A blank can be up to half a step too short for the Length that's printed beside it.** The blank
+   goes by the wall as typed, but the piece is marked by the rounded Length. In the owner's own
+   case, `breast 1400.5mm` between `outside 90` and `outside 91.2` at `--spring 38`, those are
+   1401 mm and 1552 mm. A piece that's cut to 1401 mm needs 1552.5 mm. Any allowance for waste
+   covers this. Should the blank hold the rounded Length too?
