@@ -1,11 +1,7 @@
 # Notes
 
 ## Open questions
-- Should `--support` ever turn a board face down? The ticket says to take the supported side
-  wherever there's a choice, but rule 4 says face down only if no face-up setting will do. Rule 4
-  is kept, also where a cut is out of reach and face up comes as close. So on the default saw,
-  `crown --sides 4 --spring 38 --outside --support left` still keeps both ends right of the blade,
-  though face down would put them on the left.
+None.
 
 ## Rules that must always hold
 1. Boards that I cut as I'm told fit together, to within the tenth of a degree that I can dial.
@@ -22,6 +18,7 @@
 10. A regular room gets the same settings as `crown` gives.
 11. With or without `--support`, each end of my piece comes off the saw the same shape.
 12. `--support` never changes a length, a blank, a gap or the exit code.
+13. A `Check` line changes nothing else in the answer, nor the exit code.
 
 ## Other rules
 ### Any joint
@@ -37,7 +34,8 @@
 - Of the ways to lay a board that work, or that come equally close, face up comes first, then my
   piece on the side that `--support` names, and then the top edge at the fence.
 - So a cut that's out of reach never gets a setting that's further off for the sake of the support.
-  An end that can't be on the supported side gets no warning, beyond its Keep column.
+  Nor does `--support` ever turn a board face down, in reach or not. An end that can't be on the
+  supported side gets no warning, beyond its Keep column.
 - The closest setting is the one that leaves each dial nearest to the angle that it needs. One dial
   never makes up for the other, even if that would leave a smaller gap.
 - The gap is the widest opening when both boards are cut with errors that add up, held at their
@@ -50,6 +48,8 @@
 - A dial is said to matter most only if its gap is over 5% wider than the other's, before rounding.
 
 ### Sizes
+- A board that's thicker than it's wide is used as given, and gets a `Check` line. A square one
+  doesn't, and the sizes are compared after they're rounded.
 - A board's size or a wall's length is rounded to nine places, so `1/3in` is 0.333333333. It's
   refused if that leaves 0, or over about 9 billion.
 - Only inches can be a fraction. Its parts are plain digits, each up to about 9 billion billion. It
@@ -58,6 +58,9 @@
 ### A room
 - A wall's left end is the previous wall's right end, and the first wall's is the last's. The
   angles, each from 10 to 180, needn't add up.
+- A plan with no `butt` gets a `Check` line if its turns come to under 340.0° or over 380.0°. They're
+  added up exactly, from the angles as typed. Only the total is rounded, like any angle, so 339.95
+  passes and 380.05 doesn't.
 - Each end is planned alone, by `crown`'s rules. A butt is a square cut.
 - A Length is the wall's, to the nearest millimeter or sixteenth of an inch, with ties going up. So
   a wall under half of one is printed as 0.
@@ -67,8 +70,9 @@
   the unit.
 - The gap lines have each dial's largest figure among the corners, in the board's unit. A corner of
   180 counts, and a butt doesn't.
-- Words are separated by spaces or tabs. A comment may be indented, but can't follow a wall on its
-  line. Lines may end in CR LF, and a byte-order mark is skipped.
+- Words are separated by spaces or tabs. Lines may end in CR LF, and a byte-order mark is skipped.
+- A line that starts with `#` is always a comment, so no wall can be named `#2`. A comment may be
+  indented, but can't follow a wall on its line.
 - A name has to be UTF-8, and is compared just as it's typed, so `North` isn't `north`. A control
   character in one is printed as U+FFFD.
 - Only a plan's first fault is reported. Each line is checked in turn, then the number of walls, and
