@@ -100,7 +100,7 @@ pub fn CutList.is_exact(self) -> Bool {
 
 pub fn CutList.text(self) -> Text {
   var sections: List<Text> = [
-    @heading() + report.saw_line(@saw),
+    @heading() + report.saw_line(@saw) + report.board_check(@stock),
     @out_of_reach_lines() + @settings_table(),
     @lengths_table() + @total_line(),
   ]

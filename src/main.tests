@@ -605,3 +605,58 @@ test "an end that's out of reach goes on the support, and needs that way's angle
       == CommandResult { exit_code: 1, stdout }
   })
 }
+
+const board_warning =
+  "Check the board: it's thicker than it's wide, and --board takes the width first."
+
+test "a board that's given thickness first is used as given, with a warning" with scenarios {
+  stdout = """
+    Hopper, outside face showing: 3 sides, 80.0° slope from level
+    Saw: miter 50.0° left, 50.0° right; bevel 45.0° left, 0.0° right
+    Check the board: it's thicker than it's wide, and --board takes the width first.
+
+    No setting within the saw's limits makes this cut. The closest are:
+    End    Miter        Bevel       Lay the board  At the fence  Keep
+    left   16.7° right  45.0° left  face up        top edge      right of blade
+    right  16.7° left   45.0° left  face up        bottom edge   right of blade
+
+    Laid that way, the left end needs miter 16.7° right and bevel 58.5° left.
+    Laid that way, the right end needs miter 16.7° left and bevel 58.5° left.
+
+    For each 0.1° that a dial is off, the gap between two 1x4in boards widens by:
+      miter  0.0055 in
+      bevel  0.0267 in
+    The bevel matters most.
+
+    """
+  with_tool(() => {
+    expect run_command("hopper --sides 3 --slope 80 --board 1x4in")
+      == CommandResult { exit_code: 1, stdout }
+  })
+}
+
+// Returns the same result with one more line, which has `at` lines above it.
+fn with_line(answer: CommandResult, at: Size, line: Str) -> CommandResult {
+  var lines = answer.stdout.lines()
+  lines.insert(at, line)
+  CommandResult { ..answer, stdout: lines.join("\n") + "\n" }
+}
+
+// The two boards are too alike for any figure to differ.
+test "the board's warning changes nothing else in the answer, nor the exit code" with scenarios {
+  (command, input) = each(
+    ("hopper --sides 6 --slope 70", ""),
+    ("crown --sides 4 --spring 38 --support left", ""),
+    ("crown --sides 3 --spring 52", ""),
+    ("room --spring 38", "a 900mm outside 90\nb 900mm butt\n"),
+    ("room --spring 38", "a 900mm inside 45\nb 900mm butt\n"),
+  )
+  with_tool(() => {
+    square = run_command("{command} --board 40x40mm", input)
+    expect not square.stdout.contains("Check")
+
+    thick = run_command("{command} --board 40x40.000000001mm", input)
+    expect CommandResult { ..thick, stdout: thick.stdout.replace("x40.000000001mm", "x40mm") }
+      == with_line(square, 2, board_warning)
+  })
+}

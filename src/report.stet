@@ -45,7 +45,7 @@ pub fn Report.is_exact(self) -> Bool {
 }
 
 pub fn Report.text(self) -> Text {
-  var sections: List<Text> = [joint_line(@corner) + saw_line(@saw)]
+  var sections: List<Text> = [joint_line(@corner) + saw_line(@saw) + board_check(@stock)]
   if @is_exact() {
     sections.push(@settings_table())
   } else {
@@ -76,6 +76,12 @@ pub fn saw_line(tool: Saw) -> Text {
 
 fn travel_text(travel: Travel) -> Text {
   "{size_text(travel.left)} left, {size_text(travel.right)} right"
+}
+
+// Returns a warning if the board's sizes may have been swapped, and otherwise nothing.
+pub fn board_check(stock: Board) -> Str {
+  if stock.thickness <= stock.width { return "" }
+  "Check the board: it's thicker than it's wide, and --board takes the width first.\n"
 }
 
 fn Report.settings_table(self) -> Text {

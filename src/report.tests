@@ -205,3 +205,14 @@ test "a dial matters most only if its gap is over 5% wider" {
   expect verdict(Sensitivity { miter: gap * 1.0501, bevel: gap }) == "The miter matters most."
   expect verdict(Sensitivity { miter: gap, bevel: gap * 1.0501 }) == "The bevel matters most."
 }
+
+test "of a board and its swapped sizes, only the thicker one is warned of" (
+  corner: Joint,
+  tool: Saw,
+  drawn: Board,
+) {
+  for stock in [drawn, Board { ..drawn, width: drawn.thickness, thickness: drawn.width }] {
+    text = new(corner, tool, stock).text()
+    expect text.contains("\nCheck the board: ") == (stock.thickness > stock.width)
+  }
+}
