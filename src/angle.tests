@@ -30,3 +30,14 @@ test "every tie goes away from zero" {
     expect rounded(-tie) == -Degrees.units(tenths + 1)
   }
 }
+
+test "a total loses its sign, and is rounded like any angle" {
+  offset = each(0.0, 0.0499999994, 0.0499999995, 0.05)
+  for tenths in 0..=3800 {
+    typed = (F64(tenths) / 10.0 + offset).to_fixed(10)
+    exact = Femtodegrees.read(typed) else panic("it fits")
+    expected = rounded(typed.to_float() else panic("it's a number"))
+    expect rounded_total([exact]) == expected
+    expect rounded_total([90, -exact, -90]) == expected
+  }
+}

@@ -4,7 +4,7 @@ import unicode
 import ./angle { size_text }
 import ./blank
 import ./board { Board, Unit }
-import ./ending { Ending }
+import ./ending { Ending, total_turn }
 import ./gap { Sensitivity }
 import ./joint { End, Spring }
 import ./model { is_mirror_image, sawn_surface }
@@ -100,7 +100,7 @@ pub fn CutList.is_exact(self) -> Bool {
 
 pub fn CutList.text(self) -> Text {
   var sections: List<Text> = [
-    @heading() + report.saw_line(@saw) + report.board_check(@stock),
+    @heading() + report.saw_line(@saw) + report.board_check(@stock) + @plan_check(),
     @out_of_reach_lines() + @settings_table(),
     @lengths_table() + @total_line(),
   ]
@@ -111,6 +111,15 @@ pub fn CutList.text(self) -> Text {
 
 fn CutList.heading(self) -> Text {
   "Crown for a room: {size_text(angle.rounded(@spring))} spring angle, {@stock} molding\n"
+}
+
+// Returns a warning if the plan has no butt and is far from closing, and otherwise nothing.
+fn CutList.plan_check(self) -> Text {
+  turn = total_turn(@pieces.map(piece => piece.right.ending)) else return ""
+  if 340 <= turn <= 380 { return "" }
+
+  "Check the plan: its corners turn through {size_text(turn)}, not 360°. "
+    + "A wall or a butt may be missing.\n"
 }
 
 fn CutList.out_of_reach_lines(self) -> Text {

@@ -196,3 +196,69 @@ test "a name can't send commands to the terminal" {
   text = answer("a\u{1b}[2J 3000mm inside 10\nb 3000mm butt", 38.0)
   expect text.contains("shown: a\u{fffd}[2J, right end") and not text.contains("\u{1b}")
 }
+
+// Returns the turn that the plan's warning gives, if it has one.
+fn warned_turn(endings: [Ending]) -> Text? {
+  text = answer(plan_with(endings), 38.0)
+  (_, rest) = text.cut_text("\nCheck the plan: its corners turn through ")
+  (try rest).cut_text("°, not 360°.").0
+}
+
+test "a plan is warned of once its rounded turn is under 340.0 or over 380.0" {
+  (last, turn): (F64, Text?) = each(
+    (110.050000001, some("339.9")),
+    (110.05, none),
+    (90.0, none),
+    (69.950000001, none),
+    (69.95, some("380.1")),
+  )
+  expect warned_turn(List.filled(3, Ending.inside(90.0)) + [:inside(last)]) == turn
+  expect warned_turn(List.filled(3, Ending.outside(90.0)) + [:outside(last)]) == turn
+}
+
+expect warned_turn([:inside(90.0), :outside(90.0), :outside(180.0)]) == "0.0"
+
+type Hundredths = Int where 1000 <= it <= 18_000
+data DrawnCorner { hundredths: Hundredths, is_outside: Bool }
+type DrawnCorners = List<DrawnCorner> where 3 <= it.size <= 8
+
+test "the warning adds up the turns, unless there's a butt" (corners: DrawnCorners) {
+  var endings = List<Ending>(), total = 0
+  for corner in corners {
+    degrees = F64(corner.hundredths) / 100.0
+    endings.push(if corner.is_outside { :outside(degrees) } else { :inside(degrees) })
+    total += (18_000 - corner.hundredths) * if corner.is_outside { -1 } else { 1 }
+  }
+
+  tenths = (total.abs() + 5) / 10
+  expect warned_turn(endings)
+    == if 3400 <= tenths <= 3800 { none } else { some("{tenths / 10}.{tenths % 10}") }
+
+  for at in 0..=endings.size {
+    expect warned_turn(endings[..at] + [:butt] + endings[at..]) is none
+  }
+}
+
+test "a real room gets no warning, until any one wall is left out" {
+  square = Ending.inside(90.0)
+  endings: List<Ending> = each(
+    [:inside(88.5), square, :inside(91.0), square],
+    [square, square, :outside(90.0), :outside(91.2), square, square, square, square],
+    [
+      square,
+      :outside(135.0),
+      :inside(135.0),
+      :inside(135.0),
+      :outside(135.0),
+      square,
+      square,
+      square,
+    ],
+    List.filled(4, Ending.outside(90.0)),
+    List.filled(17, Ending.inside(158.8)),
+  )
+  expect warned_turn(endings) is none
+  for at in 0..endings.size {
+    expect warned_turn(endings[..at] + endings[at + 1..]) is not none
+  }
+}

@@ -1,4 +1,5 @@
 // What a wall of a room ends in, and how crown molding is cut there.
+import ./angle { Degrees, Femtodegrees }
 import ./joint { Cut, Shape, Spring }
 
 // The angle between two walls. At 90 they're square, and at 180 they're in line.
@@ -24,4 +25,24 @@ pub fn Ending.run(self) -> F64 {
     :outside(degrees) => half_turn(degrees).to_radians().tan()
     :butt => 0.0
   }
+}
+
+// Returns how far the molding turns here, which is negative at an outside corner.
+fn Ending.turn(self) -> Femtodegrees? {
+  match self {
+    :inside(degrees) => 180 - as_typed(degrees)
+    :outside(degrees) => as_typed(degrees) - 180
+    :butt => none
+  }
+}
+
+fn as_typed(degrees: CornerAngle) -> Femtodegrees {
+  Femtodegrees.from_float(degrees, :half_up) else panic("a corner's angle fits")
+}
+
+// Returns how far the molding turns in all, whichever way it goes around, or none if it has a butt.
+pub fn total_turn(endings: [Ending]) -> Degrees? {
+  var turns = List<Femtodegrees>()
+  for ending in endings { turns.push(try ending.turn()) }
+  angle.rounded_total(turns)
 }

@@ -40,3 +40,12 @@ test "a regular room's corner is cut as crown cuts it" {
     }
   }
 }
+
+// Each of these turns is 89.98333…, so rounding them one at a time would lose the tie.
+expect total_turn(List.filled(3, Ending.inside(90.0166666666667))) == 270.0
+
+test "a tie is still one after 100,000 corners" {
+  jogs = List.filled(50_000, Ending.inside(10.1)) + List.filled(50_000, Ending.outside(10.1))
+  expect total_turn(jogs + [:inside(10.0), :inside(10.05)]) == 340.0
+  expect total_turn(jogs + [:inside(10.0), :inside(10.050000001)]) == 339.9
+}

@@ -660,3 +660,95 @@ test "the board's warning changes nothing else in the answer, nor the exit code"
       == with_line(square, 2, board_warning)
   })
 }
+
+test "a room that can't close is cut with a warning" with scenarios {
+  input = """
+    north 3600mm inside 90
+    east 2400mm inside 90
+    south 3600mm inside 90
+
+    """
+  stdout = """
+    Crown for a room: 38.0° spring angle, 100x19mm molding
+    Saw: miter 50.0° left, 50.0° right; bevel 45.0° left, 0.0° right
+    Check the plan: its corners turn through 270.0°, not 360°. A wall or a butt may be missing.
+
+    Wall   End    Corner        Miter        Bevel       Lay the board  At the fence  Keep
+    north  left   inside 90.0°  31.6° left   33.9° left  face up        bottom edge   left of blade
+    north  right  inside 90.0°  31.6° right  33.9° left  face up        top edge      left of blade
+    east   left   inside 90.0°  31.6° left   33.9° left  face up        bottom edge   left of blade
+    east   right  inside 90.0°  31.6° right  33.9° left  face up        top edge      left of blade
+    south  left   inside 90.0°  31.6° left   33.9° left  face up        bottom edge   left of blade
+    south  right  inside 90.0°  31.6° right  33.9° left  face up        top edge      left of blade
+
+    Wall   Length   Blank
+    north  3600 mm  3600 mm
+    east   2400 mm  2400 mm
+    south  3600 mm  3600 mm
+    Molding needed: 9600 mm, before kerfs and waste.
+
+    For each 0.1° that a dial is off, the gap between two 100x19mm boards widens by:
+      miter  0.363 mm
+      bevel  0.080 mm
+    The miter matters most.
+
+    """
+  with_tool(() => {
+    expect run_command("room --spring 38", input) == CommandResult { stdout }
+  })
+}
+
+test "the board's warning comes before the plan's" with scenarios {
+  input = """
+    north 3600mm inside 90
+    cheek 800mm outside 90
+    breast 800mm outside 90
+    east 2400mm inside 88.5
+
+    """
+  stdout = """
+    Crown for a room: 52.0° spring angle, 19x100mm molding
+    Saw: miter 50.0° left, 50.0° right; bevel 45.0° left, 0.0° right
+    Check the board: it's thicker than it's wide, and --board takes the width first.
+    Check the plan: its corners turn through 1.5°, not 360°. A wall or a butt may be missing.
+
+    Wall    End    Corner         Miter        Bevel       Lay the board  At the fence  Keep
+    north   left   inside 88.5°   39.0° left   26.2° left  face up        bottom edge   left of blade
+    north   right  inside 90.0°   38.2° right  25.8° left  face up        top edge      left of blade
+    cheek   left   inside 90.0°   38.2° left   25.8° left  face up        bottom edge   left of blade
+    cheek   right  outside 90.0°  38.2° left   25.8° left  face up        bottom edge   right of blade
+    breast  left   outside 90.0°  38.2° right  25.8° left  face up        top edge      right of blade
+    breast  right  outside 90.0°  38.2° left   25.8° left  face up        bottom edge   right of blade
+    east    left   outside 90.0°  38.2° right  25.8° left  face up        top edge      right of blade
+    east    right  inside 88.5°   39.0° right  26.2° left  face up        top edge      left of blade
+
+    Wall    Length   Blank
+    north   3600 mm  3600 mm
+    cheek   800 mm   877 mm
+    breast  800 mm   954 mm
+    east    2400 mm  2477 mm
+    Molding needed: 7908 mm, before kerfs and waste.
+
+    For each 0.1° that a dial is off, the gap between two 19x100mm boards widens by:
+      miter  0.201 mm
+      bevel  0.389 mm
+    The bevel matters most.
+
+    """
+  with_tool(() => {
+    expect run_command("room --spring 52 --board 19x100mm", input) == CommandResult { stdout }
+  })
+}
+
+// The two plans are too alike for any figure to differ. The sharper corner is out of reach.
+test "the plan's warning changes nothing else in the answer, nor the exit code" with scenarios {
+  (first, second, exit_code) = each((90, 90, 0), (45, 135, 1))
+  walls = "a 900mm inside {first}\nb 900mm inside {second}\nc 900mm inside 90.02\nd 900mm inside"
+  warning =
+    "Check the plan: its corners turn through 339.9°, not 360°. A wall or a butt may be missing."
+  with_tool(() => {
+    closed = run_command("room --spring 38", "{walls} 110.03\n")
+    expect closed.exit_code == exit_code and not closed.stdout.contains("Check")
+    expect run_command("room --spring 38", "{walls} 110.030001\n") == with_line(closed, 2, warning)
+  })
+}

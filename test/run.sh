@@ -70,3 +70,5 @@ check 1 'Molding needed: 758307258587400000 mm, before kerfs and waste.' \
   room --spring 45 --board 9223372036x9223372036in < plan
 check 1 'Molding needed: 758307258587400000 mm, before kerfs and waste.' \
   room --spring 45 --board 9223372036x9223372036in --bevel 45 --support left < plan
+check 1 'Check the plan: its corners turn through 17000000.0°, not 360°. A wall or a butt may be missing.' \
+  room --spring 45 < plan
