@@ -752,3 +752,22 @@ test "the plan's warning changes nothing else in the answer, nor the exit code" 
     expect run_command("room --spring 38", "{walls} 110.030001\n") == with_line(closed, 2, warning)
   })
 }
+
+test "a wall's fraction that has lost its hyphen is refused" with scenarios {
+  input = "near 30-15/16in inside 90\nlong 1435/8in butt\n"
+  stderr = "miter: line 2: a fraction may have lost its hyphen, so write it as in 143-5/8in\n"
+  with_tool(() => {
+    expect run_command("room --spring 38", input) == CommandResult { exit_code: 2, stderr }
+  })
+}
+
+test "a board's fraction that has lost its hyphen is refused" with scenarios {
+  command = each("hopper --sides 6 --slope 70", "crown --sides 4 --spring 38", "room --spring 38")
+  message = "--board: a fraction may have lost its hyphen, so write it as in 5-1/4x9/16in"
+  with_tool(() => {
+    for board in ["--board 51/4x9/16in", "--board=51/4x9/16in", "--board 5.25x11/8in"] {
+      expect_refusal("{command} {board}", message)
+      expect_refusal("{board} {command}", message)
+    }
+  })
+}
