@@ -70,3 +70,20 @@ test "a fraction that makes no sense is refused" {
 test "millimeters can't be a fraction" {
   expect Board.read(each("1/2x19mm", "100x18-1/2mm")) is none
 }
+
+type Bottom = Int where 2 <= it <= 64
+
+// The exception is a slip that leaves a proper fraction, as 1-1/16 does.
+test "no length on a tape is read as another for want of its hyphen" (
+  whole: Whole,
+  bottom: Bottom,
+) {
+  for top in 1..bottom {
+    expect read_extent("{whole}-{top}/{bottom}", :inches) is not none
+
+    joined = "{whole}{top}".to_int() else panic("it's a number")
+    expect (read_extent("{joined}/{bottom}", :inches) is not none) == (joined < bottom)
+    expect (Board.read("{joined}/{bottom}x1in") is not none) == (joined < bottom)
+    expect (Board.read("1x{joined}/{bottom}in") is not none) == (joined < bottom)
+  }
+}
