@@ -53,7 +53,10 @@ None.
 - A board's size or a wall's length is rounded to nine places, so `1/3in` is 0.333333333. It's
   refused if that leaves 0, or over about 9 billion.
 - Only inches can be a fraction. Its parts are plain digits, each up to about 9 billion billion. It
-  needn't be proper or in lowest terms, so `18/16in` is read.
+  needn't be in lowest terms.
+- A fraction is refused if its top number is 10 or more and no smaller than its bottom one, even
+  after a whole part. So `18/16in` and `3-10/10in` are refused, and `9/2in` is read. The message
+  shows the hyphen in a fixed example, and doesn't guess what was meant.
 
 ### A room
 - A wall's left end is the previous wall's right end, and the first wall's is the last's. The

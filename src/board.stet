@@ -39,23 +39,40 @@ pub fn split_unit(text: Str) -> (Str, Unit)? {
 
 // A size is read exactly if a Length can hold it, and is otherwise rounded.
 pub fn read_extent(text: Str, unit: Unit) -> Extent? {
-  if unit == :inches and text.has('/') { return Extent.of(try read_fraction(text)) }
+  if unit == :inches and text.has('/') { return Extent.of(try read_fraction(text)?.length()) }
 
   length = Length.read(text) else Length.from_float(try text.to_float(), :half_up)
   Extent.of(try length)
 }
 
+// Whether a length or a board's size, with its unit, has a fraction such as 1435/8.
+pub fn has_lost_hyphen(text: Str) -> Bool {
+  (sizes, :inches) = split_unit(text) else return false
+  sizes.split('x').any(size => read_fraction(size) is some(fraction) and fraction.has_lost_hyphen())
+}
+
+data Fraction { whole: Int, numerator: Int, denominator: Int }
+
 // Reads a number such as 15/16 or 143-5/8.
-fn read_fraction(text: Str) -> Length? {
+fn read_fraction(text: Str) -> Fraction? {
   (before, after) = text.cut('-')
   whole = if after is none { "0" } else { before }
   (numerator, denominator) = (after else before).cut('/')
-  fraction = try Length.from_ratio(
-    try numerator.parse_digits(10),
-    try denominator?.parse_digits(10),
-    :half_up,
-  )
-  fraction.checked_add(try Length.from_ratio(try whole.parse_digits(10), 1, :half_up))
+  Fraction {
+    whole: try whole.parse_digits(10),
+    numerator: try numerator.parse_digits(10),
+    denominator: try denominator?.parse_digits(10),
+  }
+}
+
+// A lost hyphen leaves at least two digits on top, so lumber's 5/4 is safe to read.
+fn Fraction.has_lost_hyphen(self) -> Bool { @numerator >= 10 and @numerator >= @denominator }
+
+fn Fraction.length(self) -> Length? {
+  if @has_lost_hyphen() { return none }
+
+  part = try Length.from_ratio(@numerator, @denominator, :half_up)
+  part.checked_add(try Length.from_ratio(@whole, 1, :half_up))
 }
 
 fn extent_text(extent: Length) -> Text { extent.text().without_trailing_zeros() }

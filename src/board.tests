@@ -26,7 +26,8 @@ test "a size may have any number of decimals" (whole: Whole, decimals: List<Digi
 }
 
 expect Board.read("5-1/4x9/16in") == Board { width: 5.25, thickness: 0.5625, unit: :inches }
-expect Board.read("18/16x0.75in") == Board { width: 1.125, thickness: 0.75, unit: :inches }
+expect Board.read("5/4x0.75in") == Board { width: 1.25, thickness: 0.75, unit: :inches }
+expect Board.read("18/16x0.75in") is none
 
 expect Board.read("1/3x2/3in")
   == Board { width: 0.333333333, thickness: 0.666666667, unit: :inches }
@@ -34,11 +35,30 @@ expect Board.read("1/3x2/3in")
 // This dash isn't a fraction's.
 expect read_extent("75e-2", :inches) == 0.75
 
-test "a fraction is read as its value" (whole: Whole, numerator: Whole, denominator: Whole) {
-  bare = read_extent("{numerator}/{denominator}", :inches) else panic("it was refused")
-  expect (F64(bare) - F64(numerator) / F64(denominator)).abs() < 5.1e-10
-  expect read_extent("{whole}-{numerator}/{denominator}", :inches)?.units
-    == bare.units + whole * 1_000_000_000
+fn expect_value_or_refusal(whole: Whole, numerator: Whole, denominator: Whole) {
+  bare = read_extent("{numerator}/{denominator}", :inches)
+  mixed = read_extent("{whole}-{numerator}/{denominator}", :inches)
+  if numerator < 10 or numerator < denominator {
+    value = bare else panic("it was refused")
+    expect (F64(value) - F64(numerator) / F64(denominator)).abs() < 5.1e-10
+    expect mixed?.units == value.units + whole * 1_000_000_000
+  } else {
+    expect bare is none and mixed is none
+  }
+}
+
+test "a fraction is read as its value, unless it's improper with a top of 10 or more" (
+  whole: Whole,
+  numerator: Whole,
+  denominator: Whole,
+) {
+  expect_value_or_refusal(whole, numerator, denominator)
+}
+
+test "that goes for every small fraction" {
+  for numerator in 1..=33 {
+    for denominator in 1..=33 { expect_value_or_refusal(1, numerator, denominator) }
+  }
 }
 
 test "a fraction that makes no sense is refused" {

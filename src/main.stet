@@ -83,9 +83,22 @@ fn print_cut_list(spring: Spring, tool: Saw, stock: Board) -> u8 {
   print_with_code(answer.text(), if answer.is_exact() { 0 } else { 1 })
 }
 
+// A Board has only one message for all that it can't read, so this adds one for a lost hyphen.
+fn explained(e: cli.Error) -> cli.Error {
+  if e.name != "--board" { return e }
+
+  at = e.position else return e
+  if not board.has_lost_hyphen(Env.args()[at].trim_prefix("--board=")) { return e }
+
+  cli.invalid(
+    "miter",
+    "--board: a fraction may have lost its hyphen, so write it as in 5-1/4x9/16in",
+  )
+}
+
 fn main() -> u8 {
   options = cli.read<Options>("miter", prints_help: false) catch e {
-    if e.reason is not :help { return cli.report(e) }
+    if e.reason is not :help { return cli.report(explained(e)) }
     return print_with_code(e.help.map(line => "{line.unquoted()}\n").join(""), 0)
   }
 

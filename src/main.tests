@@ -771,3 +771,20 @@ test "a board's fraction that has lost its hyphen is refused" with scenarios {
     }
   })
 }
+
+test "no other refusal is blamed on a hyphen" with scenarios {
+  crown = "crown --sides 4 --spring 38"
+  with_tool(() => {
+    for board in ["0x9/16in", "5-1/4x5/0in", "51/4x19mm", "51/4x9/16"] {
+      expect_refusal(
+        "{crown} --board {board}",
+        "--board has to be a width and a thickness above 0, such as 140x19mm or 5.5x0.75in",
+      )
+    }
+
+    for rest in ["--board", "--miter 51/4in", "51/4x9/16in"] {
+      refusal = run_command("{crown} {rest}")
+      expect refusal.exit_code == 2 and not refusal.stderr.contains("hyphen")
+    }
+  })
+}

@@ -22,6 +22,7 @@ pub table Fault | message: LogLine {
   not_utf8      | "it isn't UTF-8 text"
   malformed     | "expected a name, a length, and then inside DEGREES, outside DEGREES or butt"
   bad_length    | "a length has to be a size above 0, such as 3600mm, 59.97in or 143-5/8in"
+  lost_hyphen   | "a fraction may have lost its hyphen, so write it as in 143-5/8in"
   bad_angle     | "a corner has to be from 10 to 180 degrees"
   repeated_name | "an earlier wall has the same name"
   changed_unit  | "all the walls have to be in the same unit"
@@ -75,7 +76,10 @@ fn read_wall(line: [u8], line_number: Int) -> (Wall, Unit) {
   [name, measure, ..] = words else fail Fault.malformed
   right_end = read_ending(words[2..])
   (size, unit) = board.split_unit(measure) else fail Fault.bad_length
-  length = board.read_extent(size, unit) else fail Fault.bad_length
+  length = board.read_extent(size, unit) else {
+    fail if board.has_lost_hyphen(measure) { Fault.lost_hyphen } else { Fault.bad_length }
+  }
+
   (Wall { line_number, name, length, right_end }, unit)
 }
 

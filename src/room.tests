@@ -45,6 +45,11 @@ test "a length that makes no sense is refused" {
   expect_fault("a {length} butt", :bad_length)
 }
 
+test "a fraction that may have lost its hyphen is refused, with or without a whole part" {
+  expect_fault("a {each("1435/8", "10/10", "010/4", "3-17/16")}in butt", :lost_hyphen)
+  expect_fault("a 1435/8mm butt", :bad_length)
+}
+
 test "an angle that's out of range is refused" {
   degrees = each("9.999", "180.001", "0", "-90", "270", "nan", "inf", "90°", "1/2")
   expect_fault("a 9mm {each("inside", "outside")} {degrees}", :bad_angle)
