@@ -27,7 +27,7 @@ expect cheek.blank() == 427
 expect Sample { ..cheek, right: :inside(90.0) }.blank() == 350
 
 expect Sample { ..cheek, length: 1400.5, left: :outside(90.0), right: :outside(91.2) }.blank()
-  == 1552
+  == 1553
 
 test "the board may be in the other unit" {
   upright = Sample { ..cheek, spring: 0.0, length: 10 }

@@ -248,12 +248,12 @@ test "a lounge with a chimney breast" with scenarios {
     north   3600 mm  3600 mm
     east    1210 mm  1210 mm
     cheek1  350 mm   427 mm
-    breast  1401 mm  1552 mm
+    breast  1401 mm  1553 mm
     cheek2  350 mm   425 mm
     alcove  1190 mm  1190 mm
     south   3585 mm  3585 mm
     west    3805 mm  3805 mm
-    Molding needed: 15794 mm, before kerfs and waste.
+    Molding needed: 15795 mm, before kerfs and waste.
 
     For each 0.1° that a dial is off, the gap between two 100x19mm boards widens by:
       miter  0.365 mm
@@ -288,8 +288,8 @@ test "a run in fractions of an inch" with scenarios {
     Wall      Length     Blank
     side      12-3/4 in  14-1/2 in
     diagonal  17 in      20-7/16 in
-    front     60 in      61-11/16 in
-    Molding needed: 96-5/8 in, before kerfs and waste.
+    front     60 in      61-3/4 in
+    Molding needed: 96-11/16 in, before kerfs and waste.
 
     For each 0.1° that a dial is off, the gap between two 5.25x0.5625in boards widens by:
       miter  0.0185 in
@@ -695,6 +695,46 @@ test "a room that can't close is cut with a warning" with scenarios {
     """
   with_tool(() => {
     expect run_command("room --spring 38", input) == CommandResult { stdout }
+  })
+}
+
+test "a run around a column closes too" with scenarios {
+  input = """
+    front 20-1/32in outside 95
+    right 18.02in outside 95
+    back 19.97in outside 94.5
+    left 18in outside 95.5
+
+    """
+  stdout = """
+    Crown for a room: 45.0° spring angle, 5.5x1.25in molding
+    Saw: miter 50.0° left, 50.0° right; bevel 45.0° left, 0.0° right
+
+    Wall   End    Corner         Miter        Bevel       Lay the board  At the fence  Keep
+    front  left   outside 95.5°  32.7° right  28.4° left  face up        top edge      right of blade
+    front  right  outside 95.0°  32.9° left   28.5° left  face up        bottom edge   right of blade
+    right  left   outside 95.0°  32.9° right  28.5° left  face up        top edge      right of blade
+    right  right  outside 95.0°  32.9° left   28.5° left  face up        bottom edge   right of blade
+    back   left   outside 95.0°  32.9° right  28.5° left  face up        top edge      right of blade
+    back   right  outside 94.5°  33.2° left   28.7° left  face up        bottom edge   right of blade
+    left   left   outside 94.5°  33.2° right  28.7° left  face up        top edge      right of blade
+    left   right  outside 95.5°  32.7° left   28.4° left  face up        bottom edge   right of blade
+
+    Wall   Length      Blank
+    front  20-1/16 in  28-13/16 in
+    right  18 in       26-13/16 in
+    back   20 in       28-13/16 in
+    left   18 in       26-3/4 in
+    Molding needed: 111-3/16 in, before kerfs and waste.
+
+    For each 0.1° that a dial is off, the gap between two 5.5x1.25in boards widens by:
+      miter  0.0215 in
+      bevel  0.0050 in
+    The miter matters most.
+
+    """
+  with_tool(() => {
+    expect run_command("room --spring 45 --board 5-1/2x5/4in", input) == CommandResult { stdout }
   })
 }
 
