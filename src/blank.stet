@@ -21,10 +21,13 @@ pub fn overhang(ending: Ending, spring: Spring, stock: Board, unit: Unit) -> Bil
 pub fn shortest(length: Extent, left: Billionths, right: Billionths, unit: Unit) -> Steps? {
   claim (result is none) == (length.units < 1000 or length.units + left + right < 1000)
 
-  // The blank holds the piece, and one step shorter wouldn't.
+  // The blank holds the piece, whether that's cut to the wall or to its printed length. One step
+  // shorter wouldn't hold the longer.
+  spec printed = tape.nearest(length, unit) * step_size(unit)
   claim if result is some(steps) {
     holds_piece(steps * step_size(unit), length.units, left, right)
-      and not holds_piece((steps - 1) * step_size(unit), length.units, left, right)
+      and holds_piece(steps * step_size(unit), printed, left, right)
+      and not holds_piece((steps - 1) * step_size(unit), max(length.units, printed), left, right)
   }
 
   back_edge = i128(length.units)

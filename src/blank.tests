@@ -76,6 +76,13 @@ fn Sample.crossings(self, ending: Ending) -> List<F64> {
   crossings
 }
 
+// Returns how much longer than the wall its printed Length is, or 0 if it's no longer.
+fn Sample.gain_from_rounding(self) -> F64 {
+  step = if @unit == :inches { 62_500_000 } else { 1_000_000_000 }
+  past_mark = @length.units % step
+  if 2 * past_mark >= step { F64(step - past_mark) / 1e9 } else { 0.0 }
+}
+
 fn expect_shortest_blank(sample: Sample) {
   starts = sample.crossings(sample.left).map(past => -past)
   stops = sample.crossings(sample.right).map(past => F64(sample.length) + past)
@@ -91,7 +98,7 @@ fn expect_shortest_blank(sample: Sample) {
   error = 1.1e-9 + size * 1e-12
   if sample.blank() is some(steps) {
     step = if sample.unit == :inches { 0.0625 } else { 1.0 }
-    excess = last - first - F64(steps) * step
+    excess = last - first + sample.gain_from_rounding() - F64(steps) * step
     expect excess < 1e-6 + error and excess + step >= 1e-6 - error
     expect shortest_edge >= 1e-6 - error
   } else {
@@ -106,7 +113,12 @@ test "a blank just holds the piece that the true cuts leave" (sample: Sample) {
 // Generated sizes are seldom a real room's.
 test "it does for everyday walls and moldings too" {
   stock = each(plank, Board { width: 5.25, thickness: 0.5625, unit: :inches })
-  (length, unit) = each((Extent.units(150_400_000_000), Unit.millimeters), (12.75, :inches))
+  (length, unit) = each(
+    (Extent.units(150_400_000_000), Unit.millimeters),
+    (150.5, :millimeters),
+    (12.75, :inches),
+    (12.73, :inches),
+  )
   var endings: List<Ending> = [:butt]
   for degrees in [10.0, 45.0, 88.5, 90.0, 135.0, 180.0] {
     endings.extend([:inside(degrees), :outside(degrees)])

@@ -1,4 +1,5 @@
 // Types a plan, and judges the printed answer by the models and by what `crown` prints.
+import ./board { Extent }
 import ./ending { CornerAngle }
 import ./joint { Joint, Shape }
 import ./saw { Side, Travel }
@@ -182,6 +183,38 @@ test "a blank goes by the true cut, in the walls' unit, and the printed blanks a
   expect rows_under(text, "Blank")
     == [["a", "100 mm", "173 mm"], ["b", "100 mm", "173 mm"], ["c", "0 mm", "1 mm"]]
   expect text.contains("Molding needed: 347 mm,")
+}
+
+// Returns the Length and the Blank that are printed for a wall between these two corners.
+fn length_and_blank(
+  length: Extent,
+  unit: Unit,
+  ends: (Ending, Ending),
+  spring: Spring,
+) -> [Extent; 2] {
+  plan = plan_with([ends.0, ends.1, :butt]).replace("3000mm", "{length}{unit.suffix}")
+  text = answer(plan, spring)
+  row = rows_under(text, "Blank")[1]
+  [read_length(row[1], unit), read_length(row[2], unit)]
+}
+
+fn read_length(cell: Str, unit: Unit) -> Extent {
+  board.read_extent(cell.cut(' ').0, unit) else panic("it's a length")
+}
+
+type Thousandths = Int where 0 <= it < 1000
+
+test "a blank is enough for a wall that's as long as the Length beside it" (
+  over: Thousandths,
+  unit: Unit,
+  ends: (Ending, Ending),
+  spring: Spring,
+) {
+  typed = Extent.units(3_000_000_000_000 + over * 1_000_000)
+  [printed, given] = length_and_blank(typed, unit, ends, spring)
+  [_, needed] = length_and_blank(printed, unit, ends, spring)
+  expect given >= needed
+  if printed >= typed { expect given == needed }
 }
 
 test "the first wall is too short if it meets the last one's corner" {
