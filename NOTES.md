@@ -14,7 +14,8 @@ None.
 7. Every angle is rounded to a tenth of a degree, and none reads as negative zero.
 8. A room's pieces, cut as listed, meet at every corner, including the one between the last wall
    and the first. Every rule about a single joint holds for each.
-9. A blank is never too short for its piece, and one step shorter would be.
+9. A blank holds its piece, whether I cut to the wall or to the printed Length. One step shorter
+   wouldn't hold the longer.
 10. A regular room gets the same settings as `crown` gives.
 11. With or without `--support`, each end of my piece comes off the saw the same shape.
 12. `--support` never changes a length, a blank, a gap or the exit code.
@@ -70,7 +71,7 @@ None.
 - A Blank goes by the true cuts, even if they're out of reach. It's rounded up to a millimeter or a
   sixteenth, but an excess under a millionth of the unit doesn't count.
 - A wall is too short if its two cuts cross within the molding, or come closer than a millionth of
-  the unit.
+  the unit. That goes by the wall as typed, and not by its printed Length.
 - The gap lines have each dial's largest figure among the corners, in the board's unit. A corner of
   180 counts, and a butt doesn't.
 - Words are separated by spaces or tabs. Lines may end in CR LF, and a byte-order mark is skipped.

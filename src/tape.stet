@@ -23,6 +23,8 @@ pub fn nearest(length: Extent, unit: Unit) -> Steps {
   (i128(length.units) * unit.steps + one_unit / 2) / one_unit
 }
 
+pub fn billionths(steps: Steps, unit: Unit) -> Billionths { steps * one_unit / unit.steps }
+
 pub fn round_up(length: Billionths, unit: Unit) -> Steps {
   require length >= tolerance
 
