@@ -828,3 +828,39 @@ test "no other refusal is blamed on a hyphen" with scenarios {
     }
   })
 }
+
+test "a dial that leads by exactly 5% doesn't matter most" with scenarios {
+  crown = """
+    Crown, outside corners: 6 sides, 0.0° spring angle
+    Saw: miter 50.0° left, 50.0° right; bevel 45.0° left, 0.0° right
+
+    End    Miter  Bevel       Lay the board  At the fence  Keep
+    left   0.0°   30.0° left  face up        top edge      right of blade
+    right  0.0°   30.0° left  face up        bottom edge   right of blade
+
+    For each 0.1° that a dial is off, the gap between two 1.75x1.25in boards widens by:
+      miter  0.0053 in
+      bevel  0.0050 in
+    Both dials matter about equally.
+
+    """
+  hopper = """
+    Hopper, outside face showing: 4 sides, 90.0° slope from level
+    Saw: miter 50.0° left, 50.0° right; bevel 45.0° left, 0.0° right
+
+    End    Miter  Bevel       Lay the board  At the fence  Keep
+    left   0.0°   45.0° left  face up        top edge      right of blade
+    right  0.0°   45.0° left  face up        bottom edge   right of blade
+
+    For each 0.1° that a dial is off, the gap between two 40x21mm boards widens by:
+      miter  0.099 mm
+      bevel  0.104 mm
+    Both dials matter about equally.
+
+    """
+  (arguments, stdout) = each(
+    ("crown --spring 0 --outside --sides 6 --board 1.75x1.25in", crown),
+    ("hopper --sides 4 --slope 90 --board 40x21mm", hopper),
+  )
+  with_tool(() => { expect run_command(arguments) == CommandResult { stdout } })
+}
