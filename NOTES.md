@@ -46,7 +46,8 @@ None.
 - So rule 5 is about that rate. At a room's sharpest corner, the gap over a whole tenth is up to
   about 2% more or less than the quote.
 - The gap is for a 100 by 19 mm board, unless `--board` says otherwise.
-- A dial is said to matter most only if its gap is over 5% wider than the other's, before rounding.
+- A dial is said to matter most only if its gap is over 5% wider than the other's. That goes by the
+  ratio of the unrounded gaps, to nine places, so 1.0500000004 isn't over and 1.0500000006 is.
 
 ### Sizes
 - A board that's thicker than it's wide is used as given, and gets a `Check` line. A square one

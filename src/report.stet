@@ -140,12 +140,15 @@ pub fn gap_lines(stock: Board, rates: Sensitivity) -> Text {
 
 fn gap_text(width: F64, unit: Unit) -> Text { "{width.to_fixed(unit.gap_places)} {unit.suffix}" }
 
-// One dial is only singled out if it's ahead by more than a twentieth.
 fn verdict(rates: Sensitivity) -> Str {
-  if rates.miter > 1.05 * rates.bevel { return "The miter matters most." }
-  if rates.bevel > 1.05 * rates.miter { return "The bevel matters most." }
+  if is_ahead(rates.miter, rates.bevel) { return "The miter matters most." }
+  if is_ahead(rates.bevel, rates.miter) { return "The bevel matters most." }
   "Both dials matter about equally."
 }
+
+// One dial is only singled out if it's ahead by more than a twentieth. The ratio is rounded to nine
+// places, so that a true 1.05 isn't over when it was computed as 1.0500000000000003.
+fn is_ahead(rate: F64, other: F64) -> Bool { (rate / other * 1e9).round() > 1.05e9 }
 
 pub spec fn end_word(end: End) -> [u8] {
   if end == :left { "left" } else { "right" }
