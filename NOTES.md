@@ -63,9 +63,9 @@ None.
 ### A room
 - A wall's left end is the previous wall's right end, and the first wall's is the last's. The
   angles, each from 10 to 180, needn't add up.
-- A plan with no `butt` gets a `Check` line if its turns come to under 340.0° or over 380.0°. They're
-  added up exactly, from the angles as typed. Only the total is rounded, like any angle, so 339.95
-  passes and 380.05 doesn't.
+- A plan with no `butt` gets a `Check` line if its turns come to under 340.0° or over 380.0°.
+  They're added up exactly, from the angles as typed. Only the total is rounded, like any angle, so
+  339.95 passes and 380.05 doesn't.
 - Each end is planned alone, by `crown`'s rules. A butt is a square cut.
 - A Length is the wall's, to the nearest millimeter or sixteenth of an inch, with ties going up. So
   a wall under half of one is printed as 0.

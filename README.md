@@ -84,11 +84,27 @@ The miter matters most.
 - Lengths are all in `mm` or all in `in`, and inches may be fractions, as in `143-5/8in`. Blank
   lines and lines that start with `#` are skipped.
 - **Length** is the wall's. Measure it along the bottom edge of the molding's back.
-- **Blank** is the shortest board that the piece can be cut from. An outside corner adds to it.
+- **Blank** is the shortest board that the piece can be cut from, whether you cut to the wall as
+  typed or to the printed Length. An outside corner adds to it.
 - The gap is each dial's largest among the corners.
 - A plan is refused, with the line's number, for a malformed line, a repeated name, a change of
   unit, or a wall so short that its two cuts meet. It's also refused if it's empty, or has fewer
   than three walls and no `butt`.
+
+## Slips that it looks for
+- **A board that's given thickness first.** If it's thicker than it's wide, every command says
+  `Check the board`. The sizes are still used as given.
+- **A missing wall or `butt`.** A closed room's corners turn through 360°. An inside corner adds 180
+  less its angle, an outside corner subtracts that, and the total's sign is dropped. If that's under
+  340.0° or over 380.0°, `room` says `Check the plan`. A plan with a `butt` isn't checked. Nor are
+  the walls' lengths, and a missing corner that turns by 20° or less can go unnoticed.
+- **A fraction that has lost its hyphen,** such as `1435/8in` for `143-5/8in`. In a plan or in
+  `--board`, a fraction is refused if its top number is 10 or more and no smaller than its bottom
+  one. `5/4in` and `15/16in` are read. So is `11/16in`, which can't be told from a mistyped
+  `1-1/16in`.
+
+A `Check` line goes directly under the `Saw:` line, the board's before the plan's. It changes
+nothing else in the answer, nor the exit code.
 
 ## Reading the answer
 - The board always lies flat on the table. Its **face** is the side that shows, which is the outside
@@ -135,9 +151,9 @@ Proved for any room that gets a cut list, starting from its walls as they were r
 - Each wall has its own piece, in order. That piece's right end and the next one's left end are cut
   for the same corner, including where the last wall meets the first.
 - A wall's length is rounded to the nearest millimeter or sixteenth, with ties going up.
-- A blank holds the wall's length and the molding's overhang at each end, to within a millionth of
-  the unit. One millimeter or sixteenth less wouldn't. No blank is given if the two cuts meet, to
-  within that millionth.
+- A blank holds the longer of the wall and its rounded Length, and the molding's overhang at each
+  end, to within a millionth of the unit. One millimeter or sixteenth less wouldn't. No blank is
+  given if the two cuts meet on the wall as typed, to within that millionth.
 - There are at least three walls, or a butt.
 
 Working out the overhangs is only tested, and so is printing the Length and Blank columns and their
@@ -155,6 +171,8 @@ Only tested:
 - A room's blanks, against where the true cuts cross a model board's edges.
 - That a regular room gets the same settings as `crown` gives.
 - That `--support` changes no printed length, blank or gap, and no exit code.
+- When a `Check` line is printed, the turn that it gives, and that it changes nothing else.
+- Reading a fraction, and refusing one that may have lost its hyphen.
 - Reading a plan, that a good one isn't refused, and the line that a refusal names. Also a room's
   Corner column, its lines on what an end needs, and choosing its largest gaps.
 - Reading the command line and rounding its limits, the two lines of the heading, assembling the
