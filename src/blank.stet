@@ -3,10 +3,10 @@
 // Each cut is a plumb plane through the end of the wall. So an edge of the molding overhangs that
 // end in proportion to how far it stands out from the wall, and only two edges matter: the back's
 // bottom edge, which is on the wall, and the face's top edge, which is the farthest out.
-import ./board { Board, Extent, Unit }
+import ./board { Board }
 import ./ending { Ending }
 import ./joint { Spring }
-import ./tape { Billionths, Steps, one_unit, step_size, tolerance }
+import ./tape { Billionths, Extent, Steps, Unit, one_unit, step_size, tolerance }
 
 // Returns how far the face's top edge runs past the end of the wall, in billionths of `unit`. It's
 // negative at an inside corner.

@@ -3,7 +3,7 @@ import printf
 import unicode
 import ./angle { size_text }
 import ./blank
-import ./board { Board, Unit }
+import ./board { Board }
 import ./ending { Ending, total_turn }
 import ./gap { Sensitivity }
 import ./joint { End, Spring }
@@ -11,7 +11,7 @@ import ./model { is_mirror_image, sawn_surface }
 import ./report
 import ./room { Refusal, Room, Wall }
 import ./saw { Plan, Saw, reaches }
-import ./tape { Steps }
+import ./tape { Steps, Unit }
 
 data PieceEnd { ending: Ending, plan: Plan }
 data Piece { name: Text, length: Steps, blank: Steps, left: PieceEnd, right: PieceEnd }

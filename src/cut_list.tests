@@ -1,8 +1,8 @@
 // Types a plan, and judges the printed answer by the models and by what `crown` prints.
-import ./board { Extent }
 import ./ending { CornerAngle }
 import ./joint { Joint, Shape }
 import ./saw { Side, Travel }
+import ./tape { Extent }
 import ./workshop {
   expect_best_way, expect_same_shape, halving_surface, misfit, read_cells, saw_board, split_row,
   with_angles, with_even_bevel,
@@ -195,12 +195,10 @@ fn length_and_blank(
   plan = plan_with([ends.0, ends.1, :butt]).replace("3000mm", "{length}{unit.suffix}")
   text = answer(plan, spring)
   row = rows_under(text, "Blank")[1]
-  [read_length(row[1], unit), read_length(row[2], unit)]
+  [read_length(row[1]), read_length(row[2])]
 }
 
-fn read_length(cell: Str, unit: Unit) -> Extent {
-  board.read_extent(cell.cut(' ').0, unit) else panic("it's a length")
-}
+fn read_length(cell: Str) -> Extent { tape.read(cell.replace(" ", "")).0[0] }
 
 type Thousandths = Int where 0 <= it < 1000
 

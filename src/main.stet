@@ -7,6 +7,7 @@ import ./joint { Joint, Sides, Slope, Spring }
 import ./report
 import ./room
 import ./saw { Saw, Side, Travel }
+import ./tape { Misread }
 
 // Works out the miter and bevel settings for a hopper or for crown molding. Angles are in degrees.
 data Options {
@@ -18,7 +19,7 @@ data Options {
   // the side of the blade that has the long table, where your piece goes if there's a choice
   support: Side?,
   // the board's width and thickness, in mm or in, for working out the gap and a room's blanks
-  board: Board = Board { width: 100, thickness: 19, unit: :millimeters },
+  board: Text = "100x19mm",
 }
 
 type Command =
@@ -83,29 +84,26 @@ fn print_cut_list(spring: Spring, tool: Saw, stock: Board) -> u8 {
   print_with_code(answer.text(), if answer.is_exact() { 0 } else { 1 })
 }
 
-// A Board has only one message for all that it can't read, so this adds one for a lost hyphen.
-fn explained(e: cli.Error) -> cli.Error {
-  if e.name != "--board" { return e }
-
-  at = e.position else return e
-  if not board.has_lost_hyphen(Env.args()[at].trim_prefix("--board=")) { return e }
-
-  cli.invalid(
-    "miter",
-    "--board: a fraction may have lost its hyphen, so write it as in 5-1/4x9/16in",
-  )
+// The board isn't left to cli, which has only one message for all that a type can't read.
+fn board_error(misread: Misread) -> cli.Error {
+  cli.invalid("miter", match misread {
+    :unreadable =>
+      "--board has to be a width and a thickness above 0, such as 140x19mm or 5.5x0.75in"
+    :lost_hyphen => "--board: {tape.lost_hyphen_message("5-1/4x9/16in")}"
+  })
 }
 
 fn main() -> u8 {
   options = cli.read<Options>("miter", prints_help: false) catch e {
-    if e.reason is not :help { return cli.report(explained(e)) }
+    if e.reason is not :help { return cli.report(e) }
     return print_with_code(e.help.map(line => "{line.unquoted()}\n").join(""), 0)
   }
 
+  stock = board.read(options.board) catch misread { return cli.report(board_error(misread)) }
   tool = Saw { miter: options.miter, bevel: options.bevel, support: options.support }
   match options.command {
-    :hopper(hopper) => print_report(hopper.joint(), tool, options.board)
-    :crown(crown) => print_report(crown.joint(), tool, options.board)
-    :room(Room { spring }) => print_cut_list(spring, tool, options.board)
+    :hopper(hopper) => print_report(hopper.joint(), tool, stock)
+    :crown(crown) => print_report(crown.joint(), tool, stock)
+    :room(Room { spring }) => print_cut_list(spring, tool, stock)
   }
 }

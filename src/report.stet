@@ -1,11 +1,12 @@
 // Plans both ends of a board, and words the answer.
 import unicode
 import ./angle { dial_text, size_text }
-import ./board { Board, Unit }
+import ./board { Board }
 import ./gap { Sensitivity }
 import ./joint { End, Joint, Setting }
 import ./model { is_same_cut, sawn_surface }
 import ./saw { Placement, Plan, Saw, Travel, reaches }
+import ./tape { Unit }
 
 pub type Report { corner: Joint, saw: Saw, stock: Board, left: Plan, right: Plan }
   // Whatever is printed as a setting is one that the saw reaches.

@@ -1,7 +1,7 @@
 // A room's walls, read from a plan that has a line such as "north 3600mm inside 88.5" for each.
-import ./board { Extent, Unit }
 import ./ending { CornerAngle, Ending }
 import ./joint { End }
+import ./tape { Extent, Unit }
 
 pub data Wall { line_number: Int, name: Text, length: Extent, right_end: Ending }
 
@@ -22,7 +22,7 @@ pub table Fault | message: LogLine {
   not_utf8      | "it isn't UTF-8 text"
   malformed     | "expected a name, a length, and then inside DEGREES, outside DEGREES or butt"
   bad_length    | "a length has to be a size above 0, such as 3600mm, 59.97in or 143-5/8in"
-  lost_hyphen   | "a fraction may have lost its hyphen, so write it as in 143-5/8in"
+  lost_hyphen   | tape.lost_hyphen_message("143-5/8in")
   bad_angle     | "a corner has to be from 10 to 180 degrees"
   repeated_name | "an earlier wall has the same name"
   changed_unit  | "all the walls have to be in the same unit"
@@ -75,12 +75,20 @@ fn read_wall(line: [u8], line_number: Int) -> (Wall, Unit) {
   words = text.words().list()
   [name, measure, ..] = words else fail Fault.malformed
   right_end = read_ending(words[2..])
-  (size, unit) = board.split_unit(measure) else fail Fault.bad_length
-  length = board.read_extent(size, unit) else {
-    fail if board.has_lost_hyphen(measure) { Fault.lost_hyphen } else { Fault.bad_length }
+  (length, unit) = read_length(measure)
+  (Wall { line_number, name, length, right_end }, unit)
+}
+
+fn read_length(text: Str) -> (Extent, Unit) {
+  (sizes, unit) = tape.read(text) catch misread {
+    fail match misread {
+      :unreadable => Fault.bad_length
+      :lost_hyphen => Fault.lost_hyphen
+    }
   }
 
-  (Wall { line_number, name, length, right_end }, unit)
+  [length] = sizes else fail Fault.bad_length
+  (length, unit)
 }
 
 fn read_ending(words: [Str]) -> Ending {

@@ -41,7 +41,8 @@ test "a line with the wrong words is refused" {
 }
 
 test "a length that makes no sense is refused" {
-  length = each("9", "mm", "9cm", "0mm", "-9mm", "nanmm", "1e10mm", "1/2mm", "1/0in", "0/2in")
+  length =
+    each("9", "mm", "9cm", "0mm", "-9mm", "nanmm", "1e10mm", "1/2mm", "1/0in", "0/2in", "9x9mm")
   expect_fault("a {length} butt", :bad_length)
 }
 

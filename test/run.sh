@@ -64,7 +64,7 @@ check 2 'miter: the plan has no walls' room --spring 38 < /dev/null
 if [ -c /dev/full ]; then check_full_disk room --spring 38 < plan; fi
 
 # A plan has no limit on its walls. These are the longest that can be given, and the board is the
-# largest, so that each blank is more than a Length holds.
+# largest, so that each blank is more than an Extent holds.
 awk 'BEGIN { for (n = 1; n <= 100000; n++) print "w" n " 9223372036mm outside 10" }' > plan
 check 1 'Molding needed: 758307258587400000 mm, before kerfs and waste.' \
   room --spring 45 --board 9223372036x9223372036in < plan
