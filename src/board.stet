@@ -14,3 +14,6 @@ pub fn read(text: Str) -> Board {
   [width, thickness] = sizes else fail Misread.unreadable
   Board { width, thickness, unit }
 }
+
+// Whether it may have been given thickness first, as timber often is.
+pub fn Board.may_be_swapped(self) -> Bool { @thickness > @width }

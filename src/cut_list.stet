@@ -4,7 +4,7 @@ import unicode
 import ./angle { size_text }
 import ./blank
 import ./board { Board }
-import ./ending { Ending, total_turn }
+import ./ending { Ending, is_near_full_turn, total_turn }
 import ./gap { Sensitivity }
 import ./joint { End, Spring }
 import ./model { is_mirror_image, sawn_surface }
@@ -116,7 +116,7 @@ fn CutList.heading(self) -> Text {
 // Returns a warning if the plan has no butt and is far from closing, and otherwise nothing.
 fn CutList.plan_check(self) -> Text {
   turn = total_turn(@pieces.map(piece => piece.right.ending)) else return ""
-  if 340 <= turn <= 380 { return "" }
+  if is_near_full_turn(turn) { return "" }
 
   "Check the plan: its corners turn through {size_text(turn)}, not 360°. "
     + "A wall or a butt may be missing.\n"

@@ -46,3 +46,6 @@ pub fn total_turn(endings: [Ending]) -> Degrees? {
   for ending in endings { turns.push(try ending.turn()) }
   angle.rounded_total(turns)
 }
+
+// A closed room turns through 360°. Its angles are measured by hand, so they may be 20° out in all.
+pub fn is_near_full_turn(total: Degrees) -> Bool { 340 <= total <= 380 }

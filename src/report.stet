@@ -7,6 +7,7 @@ import ./joint { End, Joint, Setting }
 import ./model { is_same_cut, sawn_surface }
 import ./saw { Placement, Plan, Saw, Travel, reaches }
 import ./tape { Unit }
+import ./verdict { Verdict }
 
 pub type Report { corner: Joint, saw: Saw, stock: Board, left: Plan, right: Plan }
   // Whatever is printed as a setting is one that the saw reaches.
@@ -81,7 +82,7 @@ fn travel_text(travel: Travel) -> Text {
 
 // Returns a warning if the board's sizes may have been swapped, and otherwise nothing.
 pub fn board_check(stock: Board) -> Str {
-  if stock.thickness <= stock.width { return "" }
+  if not stock.may_be_swapped() { return "" }
   "Check the board: it's thicker than it's wide, and --board takes the width first.\n"
 }
 
@@ -134,22 +135,18 @@ pub fn gap_lines(stock: Board, rates: Sensitivity) -> Text {
     For each 0.1° that a dial is off, the gap between two {stock} boards widens by:
       miter  {gap_text(rates.miter, stock.unit)}
       bevel  {gap_text(rates.bevel, stock.unit)}
-    {verdict(rates)}
+    {verdict_text(verdict.of(rates))}
 
     """
 }
 
 fn gap_text(width: F64, unit: Unit) -> Text { "{width.to_fixed(unit.gap_places)} {unit.suffix}" }
 
-fn verdict(rates: Sensitivity) -> Str {
-  if is_ahead(rates.miter, rates.bevel) { return "The miter matters most." }
-  if is_ahead(rates.bevel, rates.miter) { return "The bevel matters most." }
-  "Both dials matter about equally."
+table verdict_text(leader: Verdict) -> Str {
+  :miter       => "The miter matters most."
+  :bevel       => "The bevel matters most."
+  :about_equal => "Both dials matter about equally."
 }
-
-// One dial is only singled out if it's ahead by more than a twentieth. The ratio is rounded to nine
-// places, so that a true 1.05 isn't over when it was computed as 1.0500000000000003.
-fn is_ahead(rate: F64, other: F64) -> Bool { (rate / other * 1e9).round() > 1.05e9 }
 
 pub spec fn end_word(end: End) -> [u8] {
   if end == :left { "left" } else { "right" }

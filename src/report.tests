@@ -190,22 +190,6 @@ test "the printed gap is what two boards get" (corner: Joint, tool: Saw, stock: 
   }
 }
 
-expect verdict(Sensitivity { miter: 0.3, bevel: 0.1 }) == "The miter matters most."
-expect verdict(Sensitivity { miter: 0.1, bevel: 0.3 }) == "The bevel matters most."
-expect verdict(Sensitivity { miter: 0.102, bevel: 0.1 }) == "Both dials matter about equally."
-
-test "a dial matters most only if its gap is over 5% wider" {
-  gap = each(0.002, 0.3, 100.0)
-  for ratio in [1.0, 1.0499, 1.05] {
-    lead = gap * ratio
-    expect verdict(Sensitivity { miter: lead, bevel: gap }) == "Both dials matter about equally."
-    expect verdict(Sensitivity { miter: gap, bevel: lead }) == "Both dials matter about equally."
-  }
-
-  expect verdict(Sensitivity { miter: gap * 1.0501, bevel: gap }) == "The miter matters most."
-  expect verdict(Sensitivity { miter: gap, bevel: gap * 1.0501 }) == "The bevel matters most."
-}
-
 test "of a board and its swapped sizes, only the thicker one is warned of" (
   corner: Joint,
   tool: Saw,
