@@ -1,17 +1,17 @@
 // Plans a piece of crown molding for each wall of a room, and words the answer.
 import printf
 import unicode
-import ./angle { size_text }
+import ./angle { Degrees, size_text }
 import ./blank
 import ./board { Board }
 import ./ending { Ending, is_near_full_turn, total_turn }
 import ./gap { Sensitivity }
 import ./joint { End, Spring }
 import ./model { is_mirror_image, sawn_surface }
-import ./report
 import ./room { Refusal, Room, Wall }
 import ./saw { Plan, Saw, reaches }
 import ./tape { Steps, Unit }
+import ./wording
 
 data PieceEnd { ending: Ending, plan: Plan }
 data Piece { name: Text, length: Steps, blank: Steps, left: PieceEnd, right: PieceEnd }
@@ -100,26 +100,23 @@ pub fn CutList.is_exact(self) -> Bool {
 
 pub fn CutList.text(self) -> Text {
   var sections: List<Text> = [
-    @heading() + report.saw_line(@saw) + report.board_check(@stock) + @plan_check(),
+    wording.heading(@title(), @saw, @stock, @suspect_turn()),
     @out_of_reach_lines() + @settings_table(),
     @lengths_table() + @total_line(),
   ]
-  if @largest_rates() is some(rates) { sections.push(report.gap_lines(@stock, rates)) }
+  if @largest_rates() is some(rates) { sections.push(wording.gap_lines(@stock, rates)) }
 
   sections.join("\n")
 }
 
-fn CutList.heading(self) -> Text {
-  "Crown for a room: {size_text(angle.rounded(@spring))} spring angle, {@stock} molding\n"
+fn CutList.title(self) -> Text {
+  "Crown for a room: {size_text(angle.rounded(@spring))} spring angle, {@stock} molding"
 }
 
-// Returns a warning if the plan has no butt and is far from closing, and otherwise nothing.
-fn CutList.plan_check(self) -> Text {
-  turn = total_turn(@pieces.map(piece => piece.right.ending)) else return ""
-  if is_near_full_turn(turn) { return "" }
-
-  "Check the plan: its corners turn through {size_text(turn)}, not 360°. "
-    + "A wall or a butt may be missing.\n"
+// Returns how far the corners turn in all, if there's no butt and the room is far from closing.
+fn CutList.suspect_turn(self) -> Degrees? {
+  turn = try total_turn(@pieces.map(piece => piece.right.ending))
+  if is_near_full_turn(turn) { none } else { turn }
 }
 
 fn CutList.out_of_reach_lines(self) -> Text {
@@ -135,12 +132,12 @@ fn CutList.out_of_reach_lines(self) -> Text {
 
 fn Piece.out_of_reach_line(self, end: End) -> Text {
   name = printf.replace_control_chars(@name)
-  needed = report.setting_text(@end(end).plan.needed)
+  needed = wording.setting_text(@end(end).plan.needed)
   "Out of reach, so the closest is shown: {name}, {end.name} end, needs {needed}.\n"
 }
 
 fn CutList.settings_table(self) -> Text {
-  var rows: List<List<Text>> = [["Wall", "End", "Corner"] + report.plan_headings]
+  var rows: List<List<Text>> = [["Wall", "End", "Corner"] + wording.plan_headings]
   for piece in @pieces {
     for end in End.all { rows.push(piece.settings_row(end)) }
   }
@@ -150,10 +147,10 @@ fn CutList.settings_table(self) -> Text {
 
 fn Piece.settings_row(self, end: End) -> List<Text> {
   spec plan = if end == :left { @left.plan } else { @right.plan }
-  claim result.size == 8 and result[0] == @name and result[1] == report.end_word(end)
-  claim result[3..] == report.plan_cells(plan, end)
+  claim result.size == 8 and result[0] == @name and result[1] == wording.end_word(end)
+  claim result[3..] == wording.plan_cells(plan, end)
 
-  [@name, end.name, ending_text(@end(end).ending)] + report.plan_cells(@end(end).plan, end)
+  [@name, end.name, ending_text(@end(end).ending)] + wording.plan_cells(@end(end).plan, end)
 }
 
 fn ending_text(ending: Ending) -> Text {

@@ -1,6 +1,7 @@
 // Types a plan, and judges the printed answer by the models and by what `crown` prints.
 import ./ending { CornerAngle }
 import ./joint { Joint, Shape }
+import ./report
 import ./saw { Side, Travel }
 import ./tape { Extent }
 import ./workshop {

@@ -1,7 +1,7 @@
 // Follows the printed instructions on a model of a saw, and holds the board up to its corner. The
 // model uses nothing of the program's but its text.
 import vectors { Vec3, vec3 }
-import ./saw { Side }
+import ./saw { Side, Travel }
 import ./workshop {
   Instructions, expect_best_way, expect_same_shape, halving_surface, misfit, read_cells, saw_board,
   split_row, true_ways_to_cut, ways_to_cut, with_angles, with_even_bevel,
