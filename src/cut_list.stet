@@ -1,7 +1,5 @@
-// Plans a piece of crown molding for each wall of a room, and words the answer.
-import printf
-import unicode
-import ./angle { Degrees, size_text }
+// A piece of crown molding for each wall of a room, and the proof that the pieces meet.
+import ./angle { Degrees }
 import ./blank
 import ./board { Board }
 import ./ending { Ending, is_near_full_turn, total_turn }
@@ -11,12 +9,17 @@ import ./model { is_mirror_image, sawn_surface }
 import ./room { Refusal, Room, Wall }
 import ./saw { Plan, Saw, reaches }
 import ./tape { Steps, Unit }
-import ./wording
 
-data PieceEnd { ending: Ending, plan: Plan }
-data Piece { name: Text, length: Steps, blank: Steps, left: PieceEnd, right: PieceEnd }
+pub data PieceEnd { ending: Ending, plan: Plan }
+pub data Piece { name: Text, length: Steps, blank: Steps, left: PieceEnd, right: PieceEnd }
 
-pub type CutList { pieces: List<Piece>, unit: Unit, spring: Spring, saw: Saw, stock: Board }
+pub type CutList {
+  pub readonly pieces: List<Piece>,
+  pub readonly unit: Unit,
+  pub readonly spring: Spring,
+  pub readonly saw: Saw,
+  pub readonly stock: Board,
+}
   // Whatever is printed as a setting is one that the saw reaches.
   claim every piece in @pieces {
     reaches(@saw, piece.left.plan.dialed) and reaches(@saw, piece.right.plan.dialed)
@@ -82,7 +85,7 @@ fn plan_end(ending: Ending, end: End, spring: Spring, tool: Saw) -> PieceEnd {
   PieceEnd { ending, plan: tool.plan(ending.exact_cut(spring).setting(end), end) }
 }
 
-fn Piece.end(self, end: End) -> PieceEnd {
+pub fn Piece.end(self, end: End) -> PieceEnd {
   match end {
     :left => @left
     :right => @right
@@ -98,86 +101,17 @@ pub fn CutList.is_exact(self) -> Bool {
   @pieces.all(piece => piece.left.plan.is_exact() and piece.right.plan.is_exact())
 }
 
-pub fn CutList.text(self) -> Text {
-  var sections: List<Text> = [
-    wording.heading(@title(), @saw, @stock, @suspect_turn()),
-    @out_of_reach_lines() + @settings_table(),
-    @lengths_table() + @total_line(),
-  ]
-  if @largest_rates() is some(rates) { sections.push(wording.gap_lines(@stock, rates)) }
-
-  sections.join("\n")
-}
-
-fn CutList.title(self) -> Text {
-  "Crown for a room: {size_text(angle.rounded(@spring))} spring angle, {@stock} molding"
-}
-
 // Returns how far the corners turn in all, if there's no butt and the room is far from closing.
-fn CutList.suspect_turn(self) -> Degrees? {
+pub fn CutList.suspect_turn(self) -> Degrees? {
   turn = try total_turn(@pieces.map(piece => piece.right.ending))
   if is_near_full_turn(turn) { none } else { turn }
 }
 
-fn CutList.out_of_reach_lines(self) -> Text {
-  var lines = ""
-  for piece in @pieces {
-    for end in End.all {
-      if not piece.end(end).plan.is_exact() { lines.add(piece.out_of_reach_line(end)) }
-    }
-  }
-
-  lines
-}
-
-fn Piece.out_of_reach_line(self, end: End) -> Text {
-  name = printf.replace_control_chars(@name)
-  needed = wording.setting_text(@end(end).plan.needed)
-  "Out of reach, so the closest is shown: {name}, {end.name} end, needs {needed}.\n"
-}
-
-fn CutList.settings_table(self) -> Text {
-  var rows: List<List<Text>> = [["Wall", "End", "Corner"] + wording.plan_headings]
-  for piece in @pieces {
-    for end in End.all { rows.push(piece.settings_row(end)) }
-  }
-
-  unicode.format_table(rows, [])
-}
-
-fn Piece.settings_row(self, end: End) -> List<Text> {
-  spec plan = if end == :left { @left.plan } else { @right.plan }
-  claim result.size == 8 and result[0] == @name and result[1] == wording.end_word(end)
-  claim result[3..] == wording.plan_cells(plan, end)
-
-  [@name, end.name, ending_text(@end(end).ending)] + wording.plan_cells(@end(end).plan, end)
-}
-
-fn ending_text(ending: Ending) -> Text {
-  match ending {
-    :inside(degrees) => "inside {size_text(angle.rounded(degrees))}"
-    :outside(degrees) => "outside {size_text(angle.rounded(degrees))}"
-    :butt => "butt"
-  }
-}
-
-fn CutList.lengths_table(self) -> Text {
-  var rows: List<List<Text>> = [["Wall", "Length", "Blank"]]
-  for piece in @pieces {
-    rows.push([piece.name, tape.text(piece.length, @unit), tape.text(piece.blank, @unit)])
-  }
-
-  unicode.format_table(rows, [])
-}
-
-fn CutList.total_line(self) -> Text {
-  total = @pieces.sum(piece => piece.blank)
-  "Molding needed: {tape.text(total, @unit)}, before kerfs and waste.\n"
-}
+pub fn CutList.total_blank(self) -> Steps { @pieces.sum(piece => piece.blank) }
 
 // Returns each dial's largest rate, or none if there's no corner. Every corner is some piece's
 // right end.
-fn CutList.largest_rates(self) -> Sensitivity? {
+pub fn CutList.largest_rates(self) -> Sensitivity? {
   rates = @pieces
     .map(piece => piece.right.ending)
     .filter(ending => ending is not :butt)

@@ -4,8 +4,9 @@ import io
 import ./board { Board }
 import ./cut_list
 import ./joint { Joint, Sides, Slope, Spring }
-import ./report
+import ./joint_report
 import ./room
+import ./room_report
 import ./saw { Saw, Side, Travel }
 import ./tape { Misread }
 
@@ -71,17 +72,17 @@ fn print_with_code(text: Str, code: u8) -> u8 {
 }
 
 fn print_report(corner: Joint, tool: Saw, stock: Board) -> u8 {
-  answer = report.new(corner, tool, stock)
+  answer = joint_report.new(corner, tool, stock)
   print_with_code(answer.text(), if answer.is_exact() { 0 } else { 1 })
 }
 
 fn print_cut_list(spring: Spring, tool: Saw, stock: Board) -> u8 {
   plan = io.read_stdin() catch e { return io.report(2, "miter: the plan can't be read: {e}") }
-  answer = cut_list.new(room.read(plan), spring, tool, stock) catch refusal {
+  list = cut_list.new(room.read(plan), spring, tool, stock) catch refusal {
     return io.report(2, "miter: {refusal}")
   }
 
-  print_with_code(answer.text(), if answer.is_exact() { 0 } else { 1 })
+  print_with_code(room_report.text(list), if list.is_exact() { 0 } else { 1 })
 }
 
 // The board isn't left to cli, which has only one message for all that a type can't read.

@@ -127,12 +127,12 @@ fn joint_arguments(corner: Joint) -> Text {
   }
 }
 
-// report.tests judges the report itself.
+// joint_report.tests judges the report itself.
 test "a valid command prints its report" (corner: Joint, tool: Saw, stock: Board) with scenarios {
   miter = "--miter {tool.miter.left},{tool.miter.right}"
   bevel = "--bevel {tool.bevel.left},{tool.bevel.right}"
   support = if tool.support is some(side) { " --support {side.name}" } else { "" }
-  stdout = report.new(corner, tool, stock).text()
+  stdout = joint_report.new(corner, tool, stock).text()
   exit_code = if stdout.contains("No setting") { 1 } else { 0 }
   with_tool(() => {
     expect run_command("{joint_arguments(corner)} {miter} {bevel}{support} --board {stock}")

@@ -1,9 +1,11 @@
 // Types a plan, and judges the printed answer by the models and by what `crown` prints.
+import ./board { Board }
 import ./ending { CornerAngle }
-import ./joint { Joint, Shape }
-import ./report
-import ./saw { Side, Travel }
-import ./tape { Extent }
+import ./joint { Joint, Shape, Spring }
+import ./joint_report
+import ./room { Refusal }
+import ./saw { Saw, Side, Travel }
+import ./tape { Extent, Unit }
 import ./workshop {
   expect_best_way, expect_same_shape, halving_surface, misfit, read_cells, saw_board, split_row,
   with_angles, with_even_bevel,
@@ -33,27 +35,37 @@ fn plan_with(endings: [Ending]) -> Text {
 }
 
 fn answer(plan: Str, spring: Spring, tool: Saw = single_bevel, stock: Board = plank) -> Text {
-  new(room.read(plan), spring, tool, stock).text()
+  text(cut_list.new(room.read(plan), spring, tool, stock))
 }
 
 // Returns the rows of the table whose heading has this column, each split into its cells.
-fn rows_under(text: Str, column: Str) -> List<List<Str>> {
-  lines = text.lines()
+fn rows_under(printed: Str, column: Str) -> List<List<Str>> {
+  lines = printed.lines()
   heading = lines.find_where(line => split_row(line).has(column)) else panic("there's no table")
   rest = lines[heading + 1..]
   stop = rest.find_where(line => split_row(line).size < 2) else panic("a table is never last")
   rest[..stop].map(line => split_row(line))
 }
 
-fn lengths_and_gaps(text: Str) -> Str { text.cut_text("Blank\n").1 else panic("there's no table") }
+fn lengths_and_gaps(printed: Str) -> Str {
+  printed.cut_text("Blank\n").1 else panic("there's no table")
+}
 
 // Returns the angles that an end is said to need, if it has such a line.
-fn needed_angles(text: Str, name: Str, end: End) -> Str? {
-  (_, rest) = text.cut_text("Out of reach, so the closest is shown: {name}, {end.name} end, needs ")
+fn needed_angles(printed: Str, name: Str, end: End) -> Str? {
+  (_, rest) =
+    printed.cut_text("Out of reach, so the closest is shown: {name}, {end.name} end, needs ")
   (try rest).cut_text(".\n").0
 }
 
-fn expect_honest_row(text: Str, row: [Str], end: End, ending: Ending, spring: Spring, tool: Saw) {
+fn expect_honest_row(
+  printed: Str,
+  row: [Str],
+  end: End,
+  ending: Ending,
+  spring: Spring,
+  tool: Saw,
+) {
   (word, shape, degrees): (Str, Shape, F64) = match ending {
     :inside(between) => ("inside", :inside_crown(spring), between)
     :outside(between) => ("outside", :outside_crown(spring), between)
@@ -69,7 +81,7 @@ fn expect_honest_row(text: Str, row: [Str], end: End, ending: Ending, spring: Sp
   expect -F64(tool.bevel.left) <= told.bevel <= F64(tool.bevel.right)
 
   wanted = halving_surface(shape, 90.0 - degrees / 2.0, end)
-  if needed_angles(text, row[0], end) is some(angles) {
+  if needed_angles(printed, row[0], end) is some(angles) {
     expect_best_way(told, with_angles(told, angles), wanted, tool)
   } else {
     expect misfit(wanted, saw_board(told)) < 0.071
@@ -78,18 +90,18 @@ fn expect_honest_row(text: Str, row: [Str], end: End, ending: Ending, spring: Sp
 }
 
 fn expect_pieces_to_meet(endings: [Ending], spring: Spring, tool: Saw) {
-  list = new(room.read(plan_with(endings)), spring, tool, plank)
-  text = list.text()
-  expect not text.contains("-")
-  expect list.is_exact() == not text.contains("Out of reach")
+  list = cut_list.new(room.read(plan_with(endings)), spring, tool, plank)
+  printed = text(list)
+  expect not printed.contains("-")
+  expect list.is_exact() == not printed.contains("Out of reach")
 
-  rows = rows_under(text, "Corner")
+  rows = rows_under(printed, "Corner")
   expect rows.size == 2 * endings.size
   for at, ending in endings {
     next = (at + 1) % endings.size
     expect rows[2 * at + 1][0] == "w{at}" and rows[2 * next][0] == "w{next}"
-    expect_honest_row(text, rows[2 * at + 1], :right, ending, spring, tool)
-    expect_honest_row(text, rows[2 * next], :left, ending, spring, tool)
+    expect_honest_row(printed, rows[2 * at + 1], :right, ending, spring, tool)
+    expect_honest_row(printed, rows[2 * next], :left, ending, spring, tool)
   }
 }
 
@@ -127,14 +139,14 @@ test "the support changes no end's shape, no length, blank or gap, nor what's in
 ) {
   layout = room.read(plan_with(endings))
   for tool in [drawn, with_even_bevel(drawn)] {
-    before = new(layout, spring, Saw { ..tool, support: none }, plank)
-    after = new(layout, spring, Saw { ..tool, support: side }, plank)
+    before = cut_list.new(layout, spring, Saw { ..tool, support: none }, plank)
+    after = cut_list.new(layout, spring, Saw { ..tool, support: side }, plank)
     expect after.is_exact() == before.is_exact()
-    expect lengths_and_gaps(after.text()) == lengths_and_gaps(before.text())
+    expect lengths_and_gaps(text(after)) == lengths_and_gaps(text(before))
 
-    before_text = before.text()
+    before_text = text(before)
     before_rows = rows_under(before_text, "Corner")
-    for at, row in rows_under(after.text(), "Corner") {
+    for at, row in rows_under(text(after), "Corner") {
       expect_same_shape(read_cells(before_rows[at][3..]), read_cells(row[3..]))
     }
 
@@ -157,18 +169,18 @@ test "a regular room gets crown's answer" (
     (:inside(degrees), :inside_crown(spring))
   }
 
-  text = answer(plan_with(List.filled(sides, ending)), spring, tool)
-  crown = report.new(Joint { sides, shape }, tool, plank).text()
+  printed = answer(plan_with(List.filled(sides, ending)), spring, tool)
+  crown = joint_report.new(Joint { sides, shape }, tool, plank).text()
   crown_rows = rows_under(crown, "End")
-  for at, row in rows_under(text, "Corner") { expect row[3..] == crown_rows[at % 2][1..] }
-  expect text.contains("Out of reach") == crown.contains("No setting")
-  expect text.lines().last_items(4) == crown.lines().last_items(4)
+  for at, row in rows_under(printed, "Corner") { expect row[3..] == crown_rows[at % 2][1..] }
+  expect printed.contains("Out of reach") == crown.contains("No setting")
+  expect printed.lines().last_items(4) == crown.lines().last_items(4)
 }
 
 test "each dial's gap is its largest, even if those are at different corners" {
   stock = Board { width: 100, thickness: 100, unit: :millimeters }
-  text = answer(plan_with([:inside(180.0), :butt, :outside(90.0)]), 0.0, single_bevel, stock)
-  expect text.lines().last_items(3)
+  printed = answer(plan_with([:inside(180.0), :butt, :outside(90.0)]), 0.0, single_bevel, stock)
+  expect printed.lines().last_items(3)
     == ["  miter  0.349 mm", "  bevel  0.494 mm", "The bevel matters most."]
 }
 
@@ -180,10 +192,10 @@ test "a butt doesn't count toward the gap, but a straight corner does" {
 
 test "a blank goes by the true cut, in the walls' unit, and the printed blanks are added up" {
   stock = Board { width: 3.5, thickness: 0.5, unit: :inches }
-  text = answer("a 100.4mm outside 20\nb 100.4mm butt\nc 0.4mm butt", 0.0, single_bevel, stock)
-  expect rows_under(text, "Blank")
+  printed = answer("a 100.4mm outside 20\nb 100.4mm butt\nc 0.4mm butt", 0.0, single_bevel, stock)
+  expect rows_under(printed, "Blank")
     == [["a", "100 mm", "173 mm"], ["b", "100 mm", "173 mm"], ["c", "0 mm", "1 mm"]]
-  expect text.contains("Molding needed: 347 mm,")
+  expect printed.contains("Molding needed: 347 mm,")
 }
 
 // Returns the Length and the Blank that are printed for a wall between these two corners.
@@ -194,8 +206,8 @@ fn length_and_blank(
   spring: Spring,
 ) -> [Extent; 2] {
   plan = plan_with([ends.0, ends.1, :butt]).replace("3000mm", "{length}{unit.suffix}")
-  text = answer(plan, spring)
-  row = rows_under(text, "Blank")[1]
+  printed = answer(plan, spring)
+  row = rows_under(printed, "Blank")[1]
   [read_length(row[1]), read_length(row[2])]
 }
 
@@ -210,10 +222,10 @@ test "a blank is enough for a wall that's as long as the Length beside it" (
   spring: Spring,
 ) {
   typed = Extent.units(3_000_000_000_000 + over * 1_000_000)
-  [printed, given] = length_and_blank(typed, unit, ends, spring)
-  [_, needed] = length_and_blank(printed, unit, ends, spring)
+  [length, given] = length_and_blank(typed, unit, ends, spring)
+  [_, needed] = length_and_blank(length, unit, ends, spring)
   expect given >= needed
-  if printed >= typed { expect given == needed }
+  if length >= typed { expect given == needed }
 }
 
 test "the first wall is too short if it meets the last one's corner" {
@@ -225,14 +237,14 @@ test "the first wall is too short if it meets the last one's corner" {
 }
 
 test "a name can't send commands to the terminal" {
-  text = answer("a\u{1b}[2J 3000mm inside 10\nb 3000mm butt", 38.0)
-  expect text.contains("shown: a\u{fffd}[2J, right end") and not text.contains("\u{1b}")
+  printed = answer("a\u{1b}[2J 3000mm inside 10\nb 3000mm butt", 38.0)
+  expect printed.contains("shown: a\u{fffd}[2J, right end") and not printed.contains("\u{1b}")
 }
 
 // Returns the turn that the plan's warning gives, if it has one.
 fn warned_turn(endings: [Ending]) -> Text? {
-  text = answer(plan_with(endings), 38.0)
-  (_, rest) = text.cut_text("\nCheck the plan: its corners turn through ")
+  printed = answer(plan_with(endings), 38.0)
+  (_, rest) = printed.cut_text("\nCheck the plan: its corners turn through ")
   (try rest).cut_text("°, not 360°.").0
 }
 
@@ -323,7 +335,9 @@ test "in every command, a dial matters most only if its ratio is over 1.05 to ni
         }
 
         for shape in [Shape.hopper(90.0), :inside_crown(0.0), :outside_crown(0.0)] {
-          expect report.new(Joint { sides, shape }, single_bevel, stock).text().ends_with(verdict)
+          expect joint_report.new(Joint { sides, shape }, single_bevel, stock)
+            .text()
+            .ends_with(verdict)
         }
 
         plan = plan_with([:outside(180.0 - 360.0 / F64(sides)), :butt])
