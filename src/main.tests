@@ -1,15 +1,35 @@
 // These tests run the real main on a simulated machine.
 import server/scenarios { CommandResult, run_command }
 
-fn with_tool(scene: fn()) { scenarios.run(main, autostart: false, scene) }
+with scenarios
 
-fn expect_refusal(arguments: Str, message: Str) {
-  stderr = "miter: {message} (see --help)\n"
-  expect run_command(arguments) == CommandResult { exit_code: 2, stderr }
+const every_command: List<Text> = [
+  "hopper --sides 6 --slope 70",
+  "crown --sides 4 --spring 38",
+  "room --spring 38",
+]
+
+fn run(arguments: Str, input: Str = "") -> CommandResult {
+  var outcome = CommandResult {}
+  scenarios.run(main, autostart: false, () => { outcome = run_command(arguments, input) })
+  outcome
 }
 
-test "crown molding in a square room" with scenarios {
-  stdout = """
+fn expect_answer(arguments: Str, input: Str = "", exit_code: Int = 0, stdout: Str) {
+  expect run(arguments, input) == CommandResult { exit_code, stdout }
+}
+
+fn expect_refusal(arguments: Str, message: Str) {
+  expect run(arguments) == CommandResult { exit_code: 2, stderr: "miter: {message} (see --help)\n" }
+}
+
+fn expect_refused_plan(plan: Str, reason: Str) {
+  expect run("room --spring 38", plan)
+    == CommandResult { exit_code: 2, stderr: "miter: {reason}\n" }
+}
+
+test "crown molding in a square room" {
+  expect_answer("crown --sides 4 --spring 38", stdout: """
     Crown, inside corners: 4 sides, 38.0° spring angle
     Saw: miter 50.0° left, 50.0° right; bevel 45.0° left, 0.0° right
 
@@ -22,14 +42,11 @@ test "crown molding in a square room" with scenarios {
       bevel  0.080 mm
     The miter matters most.
 
-    """
-  with_tool(() => {
-    expect run_command("crown --sides 4 --spring 38") == CommandResult { stdout }
-  })
+    """)
 }
 
-test "crown molding around a cabinet" with scenarios {
-  stdout = """
+test "crown molding around a cabinet" {
+  expect_answer("crown --sides 4 --spring 38 --outside", stdout: """
     Crown, outside corners: 4 sides, 38.0° spring angle
     Saw: miter 50.0° left, 50.0° right; bevel 45.0° left, 0.0° right
 
@@ -42,14 +59,11 @@ test "crown molding around a cabinet" with scenarios {
       bevel  0.080 mm
     The miter matters most.
 
-    """
-  with_tool(() => {
-    expect run_command("crown --sides 4 --spring 38 --outside") == CommandResult { stdout }
-  })
+    """)
 }
 
-test "a board is flipped when the saw only reaches that way" with scenarios {
-  stdout = """
+test "a board is flipped when the saw only reaches that way" {
+  expect_answer("hopper --sides 3 --slope 20 --miter 50,60 --board 5.5x0.75in", stdout: """
     Hopper, outside face showing: 3 sides, 20.0° slope from level
     Saw: miter 50.0° left, 60.0° right; bevel 45.0° left, 0.0° right
 
@@ -62,15 +76,11 @@ test "a board is flipped when the saw only reaches that way" with scenarios {
       bevel  0.0027 in
     The miter matters most.
 
-    """
-  with_tool(() => {
-    expect run_command("hopper --sides 3 --slope 20 --miter 50,60 --board 5.5x0.75in")
-      == CommandResult { stdout }
-  })
+    """)
 }
 
-test "a cut that's out of reach says so, and gives the closest" with scenarios {
-  stdout = """
+test "a cut that's out of reach says so, and gives the closest" {
+  expect_answer("hopper --sides 3 --slope 90 --board 40x40mm", exit_code: 1, stdout: """
     Hopper, outside face showing: 3 sides, 90.0° slope from level
     Saw: miter 50.0° left, 50.0° right; bevel 45.0° left, 0.0° right
 
@@ -87,15 +97,11 @@ test "a cut that's out of reach says so, and gives the closest" with scenarios {
       bevel  0.279 mm
     The bevel matters most.
 
-    """
-  with_tool(() => {
-    expect run_command("hopper --sides 3 --slope 90 --board 40x40mm")
-      == CommandResult { exit_code: 1, stdout }
-  })
+    """)
 }
 
-test "each end of a cut that's out of reach is told its own angles" with scenarios {
-  stdout = """
+test "each end of a cut that's out of reach is told its own angles" {
+  expect_answer("hopper --sides 3 --slope 60 --bevel 45", exit_code: 1, stdout: """
     Hopper, outside face showing: 3 sides, 60.0° slope from level
     Saw: miter 50.0° left, 50.0° right; bevel 45.0° left, 45.0° right
 
@@ -112,11 +118,7 @@ test "each end of a cut that's out of reach is told its own angles" with scenari
       bevel  0.100 mm
     The miter matters most.
 
-    """
-  with_tool(() => {
-    expect run_command("hopper --sides 3 --slope 60 --bevel 45")
-      == CommandResult { exit_code: 1, stdout }
-  })
+    """)
 }
 
 fn joint_arguments(corner: Joint) -> Text {
@@ -128,87 +130,69 @@ fn joint_arguments(corner: Joint) -> Text {
 }
 
 // joint_report.tests judges the report itself.
-test "a valid command prints its report" (corner: Joint, tool: Saw, stock: Board) with scenarios {
+test "a valid command prints its report" (corner: Joint, tool: Saw, stock: Board) {
   miter = "--miter {tool.miter.left},{tool.miter.right}"
   bevel = "--bevel {tool.bevel.left},{tool.bevel.right}"
   support = if tool.support is some(side) { " --support {side.name}" } else { "" }
   stdout = joint_report.new(corner, tool, stock).text()
   exit_code = if stdout.contains("No setting") { 1 } else { 0 }
-  with_tool(() => {
-    expect run_command("{joint_arguments(corner)} {miter} {bevel}{support} --board {stock}")
-      == CommandResult { exit_code, stdout }
-  })
+  arguments = "{joint_arguments(corner)} {miter} {bevel}{support} --board {stock}"
+  expect_answer(arguments, exit_code: exit_code, stdout: stdout)
 }
 
-test "the heading rounds the angle that was typed" with scenarios {
-  with_tool(() => {
-    expect run_command("hopper --sides 8 --slope 112.25").stdout.lines()[0]
-      == "Hopper, outside face showing: 8 sides, 112.3° slope from level"
-    expect run_command("crown --sides 5 --spring 37.94").stdout.lines()[0]
-      == "Crown, inside corners: 5 sides, 37.9° spring angle"
-  })
+test "the heading rounds the angle that was typed" {
+  expect run("hopper --sides 8 --slope 112.25").stdout.lines()[0]
+    == "Hopper, outside face showing: 8 sides, 112.3° slope from level"
+  expect run("crown --sides 5 --spring 37.94").stdout.lines()[0]
+    == "Crown, inside corners: 5 sides, 37.9° spring angle"
 }
 
-test "the help gives the defaults" with scenarios {
-  with_tool(() => {
-    help = run_command("--help").stdout
-    for value in ["50.0,50.0", "45.0,0.0", "100x19mm"] {
-      expect help.contains("({value} by default)")
-    }
-  })
+test "the help gives the defaults" {
+  help = run("--help").stdout
+  for value in ["50.0,50.0", "45.0,0.0", "100x19mm"] {
+    expect help.contains("({value} by default)")
+  }
 }
 
-test "an impossible limit is refused" with scenarios {
-  with_tool(() => {
-    rule = "has to be LEFT,RIGHT or one angle for both, each from 0 to 90"
-    expect_refusal("crown --sides 4 --spring 38 --miter 91", "--miter {rule}")
-    expect_refusal("crown --sides 4 --spring 38 --bevel 45,-1", "--bevel {rule}")
-  })
+test "an impossible limit is refused" {
+  rule = "has to be LEFT,RIGHT or one angle for both, each from 0 to 90"
+  expect_refusal("crown --sides 4 --spring 38 --miter 91", "--miter {rule}")
+  expect_refusal("crown --sides 4 --spring 38 --bevel 45,-1", "--bevel {rule}")
 }
 
-test "fewer than three sides are refused" with scenarios {
-  with_tool(() => {
-    for sides in [2, 1, 0, -4] {
-      message = "--sides: a joint needs at least 3 sides"
-      expect_refusal("hopper --sides {sides} --slope 60", message)
-      expect_refusal("crown --sides {sides} --spring 38", message)
-    }
-  })
+test "fewer than three sides are refused" {
+  for sides in [2, 1, 0, -4] {
+    message = "--sides: a joint needs at least 3 sides"
+    expect_refusal("hopper --sides {sides} --slope 60", message)
+    expect_refusal("crown --sides {sides} --spring 38", message)
+  }
 }
 
-test "an impossible angle is refused" with scenarios {
-  with_tool(() => {
-    expect_refusal("hopper --sides 4 --slope 180.1", "--slope: has to be from 0 to 180 degrees")
-    expect_refusal("hopper --sides 4 --slope -1", "--slope: has to be from 0 to 180 degrees")
-    expect_refusal("crown --sides 4 --spring 90.1", "--spring: has to be from 0 to 90 degrees")
-    expect_refusal("crown --sides 4 --spring -0.1", "--spring: has to be from 0 to 90 degrees")
-    expect run_command("crown --sides 4 --spring nan").exit_code == 2
-  })
+test "an impossible angle is refused" {
+  expect_refusal("hopper --sides 4 --slope 180.1", "--slope: has to be from 0 to 180 degrees")
+  expect_refusal("hopper --sides 4 --slope -1", "--slope: has to be from 0 to 180 degrees")
+  expect_refusal("crown --sides 4 --spring 90.1", "--spring: has to be from 0 to 90 degrees")
+  expect_refusal("crown --sides 4 --spring -0.1", "--spring: has to be from 0 to 90 degrees")
+  expect run("crown --sides 4 --spring nan").exit_code == 2
 }
 
-test "the ends of each range are accepted" with scenarios {
+test "the ends of each range are accepted" {
   shape = each("hopper --slope 0", "hopper --slope 180", "crown --spring 0", "crown --spring 90")
-  with_tool(() => {
-    expect run_command("{shape} --sides 3 --miter 90 --bevel 0,90").exit_code == 0
-  })
+  expect run("{shape} --sides 3 --miter 90 --bevel 0,90").exit_code == 0
 }
 
-test "a negative zero that's typed isn't printed back" with scenarios {
-  with_tool(() => {
-    expect not run_command("hopper --sides 4 --slope -0.0").stdout.contains("-")
-  })
+test "a negative zero that's typed isn't printed back" {
+  expect not run("hopper --sides 4 --slope -0.0").stdout.contains("-")
 }
 
-test "a board in fractions gets the same answer as in decimals" with scenarios {
+test "a board in fractions gets the same answer as in decimals" {
   command = each("hopper --sides 6 --slope 70", "crown --sides 4 --spring 38")
-  with_tool(() => {
-    answer = run_command("{command} --board 5-1/4x9/16in")
-    expect answer.stdout.contains("two 5.25x0.5625in boards")
-    expect answer == run_command("{command} --board 5.25x0.5625in")
-  })
+  answer = run("{command} --board 5-1/4x9/16in")
+  expect answer.stdout.contains("two 5.25x0.5625in boards")
+  expect answer == run("{command} --board 5.25x0.5625in")
 }
 
-test "a lounge with a chimney breast" with scenarios {
+test "a lounge with a chimney breast" {
   input = """
     # lounge, with a chimney breast
     north 3600mm inside 88.5
@@ -222,7 +206,7 @@ test "a lounge with a chimney breast" with scenarios {
     west 3805mm inside 90
 
     """
-  stdout = """
+  expect_answer("room --spring 38", input, stdout: """
     Crown for a room: 38.0° spring angle, 100x19mm molding
     Saw: miter 50.0° left, 50.0° right; bevel 45.0° left, 0.0° right
 
@@ -260,20 +244,17 @@ test "a lounge with a chimney breast" with scenarios {
       bevel  0.080 mm
     The miter matters most.
 
-    """
-  with_tool(() => {
-    expect run_command("room --spring 38", input) == CommandResult { stdout }
-  })
+    """)
 }
 
-test "a run in fractions of an inch" with scenarios {
+test "a run in fractions of an inch" {
   input = """
     side 12-3/4in outside 135
     diagonal 17in outside 135
     front 59.97in butt
 
     """
-  stdout = """
+  expect_answer("room --spring 45 --board 5-1/4x9/16in --bevel 45", input, stdout: """
     Crown for a room: 45.0° spring angle, 5.25x0.5625in molding
     Saw: miter 50.0° left, 50.0° right; bevel 45.0° left, 45.0° right
 
@@ -296,21 +277,17 @@ test "a run in fractions of an inch" with scenarios {
       bevel  0.0020 in
     The miter matters most.
 
-    """
-  with_tool(() => {
-    expect run_command("room --spring 45 --board 5-1/4x9/16in --bevel 45", input)
-      == CommandResult { stdout }
-  })
+    """)
 }
 
-test "each end in a room that's out of reach says what it needs" with scenarios {
+test "each end in a room that's out of reach says what it needs" {
   input = """
     stair 2400mm inside 45
     eave 3100mm inside 135
     landing 900mm butt
 
     """
-  stdout = """
+  expect_answer("room --spring 38 --board 3.5x0.5in", input, exit_code: 1, stdout: """
     Crown for a room: 38.0° spring angle, 3.5x0.5in molding
     Saw: miter 50.0° left, 50.0° right; bevel 45.0° left, 0.0° right
 
@@ -335,21 +312,17 @@ test "each end in a room that's out of reach says what it needs" with scenarios 
       bevel  0.0025 in
     The miter matters most.
 
-    """
-  with_tool(() => {
-    expect run_command("room --spring 38 --board 3.5x0.5in", input)
-      == CommandResult { exit_code: 1, stdout }
-  })
+    """)
 }
 
-test "upright molding needs its thickness at an outside corner" with scenarios {
+test "upright molding needs its thickness at an outside corner" {
   input = """
     near 300mm outside 90
     front 800mm outside 90
     far 300mm butt
 
     """
-  stdout = """
+  expect_answer("room --spring 0 --board 90x19mm", input, stdout: """
     Crown for a room: 0.0° spring angle, 90x19mm molding
     Saw: miter 50.0° left, 50.0° right; bevel 45.0° left, 0.0° right
 
@@ -372,15 +345,12 @@ test "upright molding needs its thickness at an outside corner" with scenarios {
       bevel  0.094 mm
     The miter matters most.
 
-    """
-  with_tool(() => {
-    expect run_command("room --spring 0 --board 90x19mm", input) == CommandResult { stdout }
-  })
+    """)
 }
 
-test "a room with no corner has no gap lines" with scenarios {
+test "a room with no corner has no gap lines" {
   input = "niche 15/16in butt\n"
-  stdout = """
+  expect_answer("room --spring 38", input, stdout: """
     Crown for a room: 38.0° spring angle, 100x19mm molding
     Saw: miter 50.0° left, 50.0° right; bevel 45.0° left, 0.0° right
 
@@ -392,14 +362,11 @@ test "a room with no corner has no gap lines" with scenarios {
     niche  15/16 in  15/16 in
     Molding needed: 15/16 in, before kerfs and waste.
 
-    """
-  with_tool(() => {
-    expect run_command("room --spring 38", input) == CommandResult { stdout }
-  })
+    """)
 }
 
-test "a plan that's refused prints nothing but the reason" with scenarios {
-  (input, reason) = each(
+test "a plan that's refused prints nothing but the reason" {
+  (plan, reason) = each(
     (
       "# a narrow alcove\nnear 600mm inside 90\nback 150mm inside 90\nfar 600mm butt\n",
       "line 3: the wall is so short that its two cuts would meet within the molding",
@@ -414,31 +381,24 @@ test "a plan that's refused prints nothing but the reason" with scenarios {
     ),
     ("", "the plan has no walls"),
   )
-  with_tool(() => {
-    expect run_command("room --spring 38", input)
-      == CommandResult { exit_code: 2, stderr: "miter: {reason}\n" }
-  })
+  expect_refused_plan(plan, reason)
 }
 
-test "the saw's line says which side has the support" with scenarios {
-  command = each("hopper --sides 6 --slope 70", "crown --sides 4 --spring 38", "room --spring 38")
+test "the saw's line says which side has the support" {
+  command = each(every_command)
   side = each("left", "right")
-  with_tool(() => {
-    expect run_command("{command} --support {side}", "niche 900mm butt\n").stdout.lines()[1]
-      == "Saw: miter 50.0° left, 50.0° right; bevel 45.0° left, 0.0° right; support on the {side}"
-  })
+  expect run("{command} --support {side}", "niche 900mm butt\n").stdout.lines()[1]
+    == "Saw: miter 50.0° left, 50.0° right; bevel 45.0° left, 0.0° right; support on the {side}"
 }
 
-test "a support that isn't left or right is refused" with scenarios {
-  command = each("hopper --sides 6 --slope 70", "crown --sides 4 --spring 38", "room --spring 38")
-  with_tool(() => {
-    for value in [" both", " none", " Left", " l", " left,right", " 0", "="] {
-      expect_refusal("{command} --support{value}", "--support has to be one of left, right")
-    }
-  })
+test "a support that isn't left or right is refused" {
+  command = each(every_command)
+  for value in [" both", " none", " Left", " l", " left,right", " 0", "="] {
+    expect_refusal("{command} --support{value}", "--support has to be one of left, right")
+  }
 }
 
-test "the support doesn't change the exit code" with scenarios {
+test "the support doesn't change the exit code" {
   (command, input, exit_code) = each(
     ("crown --sides 4 --spring 38 --outside", "", 0),
     ("hopper --sides 3 --slope 90", "", 1),
@@ -446,24 +406,20 @@ test "the support doesn't change the exit code" with scenarios {
     ("room --spring 38", "a 900mm inside 45\nb 900mm butt\n", 1),
     ("room --spring 38", "a 50mm inside 90\nb 900mm butt\n", 2),
   )
-  with_tool(() => {
-    for support in ["", " --support left", " --support right"] {
-      expect run_command("{command}{support}", input).exit_code == exit_code
-    }
-  })
+  for support in ["", " --support left", " --support right"] {
+    expect run("{command}{support}", input).exit_code == exit_code
+  }
 }
 
-test "the help lists the support" with scenarios {
-  with_tool(() => {
-    for command in ["", "hopper ", "crown ", "room "] {
-      help = run_command("{command}--help").stdout
-      expect help.contains("  --support SIDE  ") and help.contains("(one of left, right)")
-    }
-  })
+test "the help lists the support" {
+  for command in ["", "hopper ", "crown ", "room "] {
+    help = run("{command}--help").stdout
+    expect help.contains("  --support SIDE  ") and help.contains("(one of left, right)")
+  }
 }
 
-test "crown with the support on the left" with scenarios {
-  stdout = """
+test "crown with the support on the left" {
+  expect_answer("crown --sides 4 --spring 38 --bevel 45 --support left", stdout: """
     Crown, inside corners: 4 sides, 38.0° spring angle
     Saw: miter 50.0° left, 50.0° right; bevel 45.0° left, 45.0° right; support on the left
 
@@ -476,15 +432,11 @@ test "crown with the support on the left" with scenarios {
       bevel  0.080 mm
     The miter matters most.
 
-    """
-  with_tool(() => {
-    expect run_command("crown --sides 4 --spring 38 --bevel 45 --support left")
-      == CommandResult { stdout }
-  })
+    """)
 }
 
-test "outside crown with the support on the right" with scenarios {
-  stdout = """
+test "outside crown with the support on the right" {
+  expect_answer("crown --sides 4 --spring 45 --outside --bevel 48 --support right", stdout: """
     Crown, outside corners: 4 sides, 45.0° spring angle
     Saw: miter 50.0° left, 50.0° right; bevel 48.0° left, 48.0° right; support on the right
 
@@ -497,41 +449,37 @@ test "outside crown with the support on the right" with scenarios {
       bevel  0.077 mm
     The miter matters most.
 
-    """
-  with_tool(() => {
-    expect run_command("crown --sides 4 --spring 45 --outside --bevel 48 --support right")
-      == CommandResult { stdout }
-  })
+    """)
 }
 
-test "a hopper with the support on the right" with scenarios {
-  stdout = """
-    Hopper, outside face showing: 6 sides, 70.0° slope from level
-    Saw: miter 50.0° left, 60.0° right; bevel 45.0° left, 45.0° right; support on the right
+test "a hopper with the support on the right" {
+  expect_answer(
+    "hopper --sides 6 --slope 70 --miter 50,60 --bevel 45 --board 5.5x0.75in --support right",
+    stdout: """
+      Hopper, outside face showing: 6 sides, 70.0° slope from level
+      Saw: miter 50.0° left, 60.0° right; bevel 45.0° left, 45.0° right; support on the right
 
-    End    Miter        Bevel       Lay the board  At the fence  Keep
-    left   11.2° right  28.0° left  face up        top edge      right of blade
-    right  11.2° left   28.0° left  face up        bottom edge   right of blade
+      End    Miter        Bevel       Lay the board  At the fence  Keep
+      left   11.2° right  28.0° left  face up        top edge      right of blade
+      right  11.2° left   28.0° left  face up        bottom edge   right of blade
 
-    For each 0.1° that a dial is off, the gap between two 5.5x0.75in boards widens by:
-      miter  0.0175 in
-      bevel  0.0030 in
-    The miter matters most.
+      For each 0.1° that a dial is off, the gap between two 5.5x0.75in boards widens by:
+        miter  0.0175 in
+        bevel  0.0030 in
+      The miter matters most.
 
-    """
-  arguments =
-    "hopper --sides 6 --slope 70 --miter 50,60 --bevel 45 --board 5.5x0.75in --support right"
-  with_tool(() => { expect run_command(arguments) == CommandResult { stdout } })
+      """,
+  )
 }
 
-test "a room's corners and butts all go on the support" with scenarios {
+test "a room's corners and butts all go on the support" {
   input = """
     north 3600mm inside 88.5
     breast 1400mm outside 90
     alcove 900mm butt
 
     """
-  stdout = """
+  expect_answer("room --spring 38 --bevel 45 --support left", input, stdout: """
     Crown for a room: 38.0° spring angle, 100x19mm molding
     Saw: miter 50.0° left, 50.0° right; bevel 45.0° left, 45.0° right; support on the left
 
@@ -554,15 +502,11 @@ test "a room's corners and butts all go on the support" with scenarios {
       bevel  0.080 mm
     The miter matters most.
 
-    """
-  with_tool(() => {
-    expect run_command("room --spring 38 --bevel 45 --support left", input)
-      == CommandResult { stdout }
-  })
+    """)
 }
 
-test "with no choice of how to lay the board, the support changes no row" with scenarios {
-  stdout = """
+test "with no choice of how to lay the board, the support changes no row" {
+  expect_answer("crown --sides 4 --spring 38 --support left", stdout: """
     Crown, inside corners: 4 sides, 38.0° spring angle
     Saw: miter 50.0° left, 50.0° right; bevel 45.0° left, 0.0° right; support on the left
 
@@ -575,14 +519,11 @@ test "with no choice of how to lay the board, the support changes no row" with s
       bevel  0.080 mm
     The miter matters most.
 
-    """
-  with_tool(() => {
-    expect run_command("crown --sides 4 --spring 38 --support left") == CommandResult { stdout }
-  })
+    """)
 }
 
-test "an end that's out of reach goes on the support, and needs that way's angles" with scenarios {
-  stdout = """
+test "an end that's out of reach goes on the support, and needs that way's angles" {
+  expect_answer("hopper --sides 3 --slope 80 --bevel 45 --support left", exit_code: 1, stdout: """
     Hopper, outside face showing: 3 sides, 80.0° slope from level
     Saw: miter 50.0° left, 50.0° right; bevel 45.0° left, 45.0° right; support on the left
 
@@ -599,18 +540,14 @@ test "an end that's out of reach goes on the support, and needs that way's angle
       bevel  0.127 mm
     The miter matters most.
 
-    """
-  with_tool(() => {
-    expect run_command("hopper --sides 3 --slope 80 --bevel 45 --support left")
-      == CommandResult { exit_code: 1, stdout }
-  })
+    """)
 }
 
 const board_warning =
   "Check the board: it's thicker than it's wide, and --board takes the width first."
 
-test "a board that's given thickness first is used as given, with a warning" with scenarios {
-  stdout = """
+test "a board that's given thickness first is used as given, with a warning" {
+  expect_answer("hopper --sides 3 --slope 80 --board 1x4in", exit_code: 1, stdout: """
     Hopper, outside face showing: 3 sides, 80.0° slope from level
     Saw: miter 50.0° left, 50.0° right; bevel 45.0° left, 0.0° right
     Check the board: it's thicker than it's wide, and --board takes the width first.
@@ -628,11 +565,7 @@ test "a board that's given thickness first is used as given, with a warning" wit
       bevel  0.0267 in
     The bevel matters most.
 
-    """
-  with_tool(() => {
-    expect run_command("hopper --sides 3 --slope 80 --board 1x4in")
-      == CommandResult { exit_code: 1, stdout }
-  })
+    """)
 }
 
 // Returns the same result with one more line, which has `at` lines above it.
@@ -643,7 +576,7 @@ fn with_line(answer: CommandResult, at: Size, line: Str) -> CommandResult {
 }
 
 // The two boards are too alike for any figure to differ.
-test "the board's warning changes nothing else in the answer, nor the exit code" with scenarios {
+test "the board's warning changes nothing else in the answer, nor the exit code" {
   (command, input) = each(
     ("hopper --sides 6 --slope 70", ""),
     ("crown --sides 4 --spring 38 --support left", ""),
@@ -651,24 +584,22 @@ test "the board's warning changes nothing else in the answer, nor the exit code"
     ("room --spring 38", "a 900mm outside 90\nb 900mm butt\n"),
     ("room --spring 38", "a 900mm inside 45\nb 900mm butt\n"),
   )
-  with_tool(() => {
-    square = run_command("{command} --board 40x40mm", input)
-    expect not square.stdout.contains("Check")
+  square = run("{command} --board 40x40mm", input)
+  expect not square.stdout.contains("Check")
 
-    thick = run_command("{command} --board 40x40.000000001mm", input)
-    expect CommandResult { ..thick, stdout: thick.stdout.replace("x40.000000001mm", "x40mm") }
-      == with_line(square, 2, board_warning)
-  })
+  thick = run("{command} --board 40x40.000000001mm", input)
+  expect CommandResult { ..thick, stdout: thick.stdout.replace("x40.000000001mm", "x40mm") }
+    == with_line(square, 2, board_warning)
 }
 
-test "a room that can't close is cut with a warning" with scenarios {
+test "a room that can't close is cut with a warning" {
   input = """
     north 3600mm inside 90
     east 2400mm inside 90
     south 3600mm inside 90
 
     """
-  stdout = """
+  expect_answer("room --spring 38", input, stdout: """
     Crown for a room: 38.0° spring angle, 100x19mm molding
     Saw: miter 50.0° left, 50.0° right; bevel 45.0° left, 0.0° right
     Check the plan: its corners turn through 270.0°, not 360°. A wall or a butt may be missing.
@@ -692,13 +623,10 @@ test "a room that can't close is cut with a warning" with scenarios {
       bevel  0.080 mm
     The miter matters most.
 
-    """
-  with_tool(() => {
-    expect run_command("room --spring 38", input) == CommandResult { stdout }
-  })
+    """)
 }
 
-test "a run around a column closes too" with scenarios {
+test "a run around a column closes too" {
   input = """
     front 20-1/32in outside 95
     right 18.02in outside 95
@@ -706,7 +634,7 @@ test "a run around a column closes too" with scenarios {
     left 18in outside 95.5
 
     """
-  stdout = """
+  expect_answer("room --spring 45 --board 5-1/2x5/4in", input, stdout: """
     Crown for a room: 45.0° spring angle, 5.5x1.25in molding
     Saw: miter 50.0° left, 50.0° right; bevel 45.0° left, 0.0° right
 
@@ -732,13 +660,10 @@ test "a run around a column closes too" with scenarios {
       bevel  0.0050 in
     The miter matters most.
 
-    """
-  with_tool(() => {
-    expect run_command("room --spring 45 --board 5-1/2x5/4in", input) == CommandResult { stdout }
-  })
+    """)
 }
 
-test "the board's warning comes before the plan's" with scenarios {
+test "the board's warning comes before the plan's" {
   input = """
     north 3600mm inside 90
     cheek 800mm outside 90
@@ -746,7 +671,7 @@ test "the board's warning comes before the plan's" with scenarios {
     east 2400mm inside 88.5
 
     """
-  stdout = """
+  expect_answer("room --spring 52 --board 19x100mm", input, stdout: """
     Crown for a room: 52.0° spring angle, 19x100mm molding
     Saw: miter 50.0° left, 50.0° right; bevel 45.0° left, 0.0° right
     Check the board: it's thicker than it's wide, and --board takes the width first.
@@ -774,63 +699,53 @@ test "the board's warning comes before the plan's" with scenarios {
       bevel  0.389 mm
     The bevel matters most.
 
-    """
-  with_tool(() => {
-    expect run_command("room --spring 52 --board 19x100mm", input) == CommandResult { stdout }
-  })
+    """)
 }
 
 // The two plans are too alike for any figure to differ. The sharper corner is out of reach.
-test "the plan's warning changes nothing else in the answer, nor the exit code" with scenarios {
+test "the plan's warning changes nothing else in the answer, nor the exit code" {
   (first, second, exit_code) = each((90, 90, 0), (45, 135, 1))
   walls = "a 900mm inside {first}\nb 900mm inside {second}\nc 900mm inside 90.02\nd 900mm inside"
   warning =
     "Check the plan: its corners turn through 339.9°, not 360°. A wall or a butt may be missing."
-  with_tool(() => {
-    closed = run_command("room --spring 38", "{walls} 110.03\n")
-    expect closed.exit_code == exit_code and not closed.stdout.contains("Check")
-    expect run_command("room --spring 38", "{walls} 110.030001\n") == with_line(closed, 2, warning)
-  })
+  closed = run("room --spring 38", "{walls} 110.03\n")
+  expect closed.exit_code == exit_code and not closed.stdout.contains("Check")
+  expect run("room --spring 38", "{walls} 110.030001\n") == with_line(closed, 2, warning)
 }
 
-test "a wall's fraction that has lost its hyphen is refused" with scenarios {
-  input = "near 30-15/16in inside 90\nlong 1435/8in butt\n"
-  stderr = "miter: line 2: a fraction may have lost its hyphen, so write it as in 143-5/8in\n"
-  with_tool(() => {
-    expect run_command("room --spring 38", input) == CommandResult { exit_code: 2, stderr }
-  })
+test "a wall's fraction that has lost its hyphen is refused" {
+  expect_refused_plan(
+    "near 30-15/16in inside 90\nlong 1435/8in butt\n",
+    "line 2: a fraction may have lost its hyphen, so write it as in 143-5/8in",
+  )
 }
 
-test "a board's fraction that has lost its hyphen is refused" with scenarios {
-  command = each("hopper --sides 6 --slope 70", "crown --sides 4 --spring 38", "room --spring 38")
+test "a board's fraction that has lost its hyphen is refused" {
+  command = each(every_command)
   message = "--board: a fraction may have lost its hyphen, so write it as in 5-1/4x9/16in"
-  with_tool(() => {
-    for board in ["--board 51/4x9/16in", "--board=51/4x9/16in", "--board 5.25x11/8in"] {
-      expect_refusal("{command} {board}", message)
-      expect_refusal("{board} {command}", message)
-    }
-  })
+  for board in ["--board 51/4x9/16in", "--board=51/4x9/16in", "--board 5.25x11/8in"] {
+    expect_refusal("{command} {board}", message)
+    expect_refusal("{board} {command}", message)
+  }
 }
 
-test "no other refusal is blamed on a hyphen" with scenarios {
+test "no other refusal is blamed on a hyphen" {
   crown = "crown --sides 4 --spring 38"
-  with_tool(() => {
-    for board in ["0x9/16in", "5-1/4x5/0in", "51/4x19mm", "51/4x9/16"] {
-      expect_refusal(
-        "{crown} --board {board}",
-        "--board has to be a width and a thickness above 0, such as 140x19mm or 5.5x0.75in",
-      )
-    }
+  for board in ["0x9/16in", "5-1/4x5/0in", "51/4x19mm", "51/4x9/16"] {
+    expect_refusal(
+      "{crown} --board {board}",
+      "--board has to be a width and a thickness above 0, such as 140x19mm or 5.5x0.75in",
+    )
+  }
 
-    for rest in ["--board", "--miter 51/4in", "51/4x9/16in"] {
-      refusal = run_command("{crown} {rest}")
-      expect refusal.exit_code == 2 and not refusal.stderr.contains("hyphen")
-    }
-  })
+  for rest in ["--board", "--miter 51/4in", "51/4x9/16in"] {
+    refusal = run("{crown} {rest}")
+    expect refusal.exit_code == 2 and not refusal.stderr.contains("hyphen")
+  }
 }
 
-test "a dial that leads by exactly 5% doesn't matter most" with scenarios {
-  crown = """
+test "a dial that leads by exactly 5% doesn't matter most" {
+  expect_answer("crown --spring 0 --outside --sides 6 --board 1.75x1.25in", stdout: """
     Crown, outside corners: 6 sides, 0.0° spring angle
     Saw: miter 50.0° left, 50.0° right; bevel 45.0° left, 0.0° right
 
@@ -843,8 +758,8 @@ test "a dial that leads by exactly 5% doesn't matter most" with scenarios {
       bevel  0.0050 in
     Both dials matter about equally.
 
-    """
-  hopper = """
+    """)
+  expect_answer("hopper --sides 4 --slope 90 --board 40x21mm", stdout: """
     Hopper, outside face showing: 4 sides, 90.0° slope from level
     Saw: miter 50.0° left, 50.0° right; bevel 45.0° left, 0.0° right
 
@@ -857,10 +772,5 @@ test "a dial that leads by exactly 5% doesn't matter most" with scenarios {
       bevel  0.104 mm
     Both dials matter about equally.
 
-    """
-  (arguments, stdout) = each(
-    ("crown --spring 0 --outside --sides 6 --board 1.75x1.25in", crown),
-    ("hopper --sides 4 --slope 90 --board 40x21mm", hopper),
-  )
-  with_tool(() => { expect run_command(arguments) == CommandResult { stdout } })
+    """)
 }
