@@ -59,6 +59,23 @@ test "a board is flipped when the saw only reaches that way" {
     """)
 }
 
+test "a hopper may lean inward" {
+  expect_answer("hopper --sides 8 --slope 112.25 --board 140x19mm", stdout: """
+    Hopper, outside face showing: 8 sides, 112.3° slope from level
+    Saw: miter 50.0° left, 50.0° right; bevel 45.0° left, 0.0° right
+
+    End    Miter       Bevel       Lay the board  At the fence  Keep
+    left   8.9° left   20.7° left  face up        top edge      right of blade
+    right  8.9° right  20.7° left  face up        bottom edge   right of blade
+
+    For each 0.1° that a dial is off, the gap between two 140x19mm boards widens by:
+      miter  0.466 mm
+      bevel  0.071 mm
+    The miter matters most.
+
+    """)
+}
+
 test "a cut that's out of reach says so, and gives the closest" {
   expect_answer("hopper --sides 3 --slope 90 --board 40x40mm", exit_code: 1, stdout: """
     Hopper, outside face showing: 3 sides, 90.0° slope from level
@@ -96,6 +113,27 @@ test "each end of a cut that's out of reach is told its own angles" {
     For each 0.1° that a dial is off, the gap between two 100x19mm boards widens by:
       miter  0.349 mm
       bevel  0.100 mm
+    The miter matters most.
+
+    """)
+}
+
+test "a limit between two tenths doesn't count in full" {
+  expect_answer("hopper --sides 16 --slope 90 --bevel 11.25", exit_code: 1, stdout: """
+    Hopper, outside face showing: 16 sides, 90.0° slope from level
+    Saw: miter 50.0° left, 50.0° right; bevel 11.2° left, 11.2° right
+
+    No setting within the saw's limits makes this cut. The closest are:
+    End    Miter  Bevel        Lay the board  At the fence  Keep
+    left   0.0°   11.2° left   face up        top edge      right of blade
+    right  0.0°   11.2° right  face up        top edge      left of blade
+
+    Laid that way, the left end needs miter 0.0° and bevel 11.3° left.
+    Laid that way, the right end needs miter 0.0° and bevel 11.3° right.
+
+    For each 0.1° that a dial is off, the gap between two 100x19mm boards widens by:
+      miter  0.342 mm
+      bevel  0.068 mm
     The miter matters most.
 
     """)

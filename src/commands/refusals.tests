@@ -45,7 +45,12 @@ test "a support that isn't left or right is refused" {
 test "a board's fraction that has lost its hyphen is refused" {
   command = each(every_command)
   message = "--board: a fraction may have lost its hyphen, so write it as in 5-1/4x9/16in"
-  for board in ["--board 51/4x9/16in", "--board=51/4x9/16in", "--board 5.25x11/8in"] {
+  for board in [
+    "--board 51/4x9/16in",
+    "--board=51/4x9/16in",
+    "--board 5.25x11/8in",
+    "--board=5.25x11/8in",
+  ] {
     expect_refusal("{command} {board}", message)
     expect_refusal("{board} {command}", message)
   }
@@ -66,6 +71,15 @@ test "no other refusal is blamed on a hyphen" {
   }
 }
 
+test "the board is checked after the other options, and before the plan" {
+  expect_refusal(
+    "--board 51/4x1in crown --sides 2 --spring 38",
+    "--sides: a joint needs at least 3 sides",
+  )
+  expect run("--board=5.25x11/8in room --spring 38", each("niche 900mm butt\n", "niche\n")).stderr
+    .starts_with("miter: --board: a fraction")
+}
+
 test "a plan that's refused prints nothing but the reason" {
   (plan, reason) = each(
     (
@@ -83,6 +97,13 @@ test "a plan that's refused prints nothing but the reason" {
     ("", "the plan has no walls"),
   )
   expect_refused_plan(plan, reason)
+}
+
+test "a bad line is reported before an earlier wall that's too short" {
+  expect_refused_plan(
+    "nook 50mm inside 90\nback 900mm inside 90\nback 900mm inside 90\n",
+    "line 3: an earlier wall has the same name",
+  )
 }
 
 test "a wall's fraction that has lost its hyphen is refused" {

@@ -176,3 +176,32 @@ test "each end in a room that's out of reach says what it needs" {
 
     """)
 }
+
+test "a plan from another editor, with a straight corner and names that differ only in case" {
+  input = "\u{feff}# hall\r\n\tlong\t2400.49mm\tinside 180\r\n  # a splice\r\n\r\n"
+    + "short 1200.5mm outside 90\r\nShort 300mm butt"
+  expect_answer("room --spring 0 --board 40x40mm", input, stdout: """
+    Crown for a room: 0.0° spring angle, 40x40mm molding
+    Saw: miter 50.0° left, 50.0° right; bevel 45.0° left, 0.0° right
+
+    Wall   End    Corner         Miter  Bevel       Lay the board  At the fence  Keep
+    long   left   butt           0.0°   0.0°        face up        top edge      right of blade
+    long   right  inside 180.0°  0.0°   0.0°        face up        top edge      left of blade
+    short  left   inside 180.0°  0.0°   0.0°        face up        top edge      right of blade
+    short  right  outside 90.0°  0.0°   45.0° left  face up        bottom edge   right of blade
+    Short  left   outside 90.0°  0.0°   45.0° left  face up        top edge      right of blade
+    Short  right  butt           0.0°   0.0°        face up        top edge      left of blade
+
+    Wall   Length   Blank
+    long   2400 mm  2401 mm
+    short  1201 mm  1241 mm
+    Short  300 mm   340 mm
+    Molding needed: 3982 mm, before kerfs and waste.
+
+    For each 0.1° that a dial is off, the gap between two 40x40mm boards widens by:
+      miter  0.140 mm
+      bevel  0.197 mm
+    The bevel matters most.
+
+    """)
+}

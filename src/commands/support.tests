@@ -98,6 +98,23 @@ test "a room's corners and butts all go on the support" {
     """)
 }
 
+test "an end that has to be face down goes on the support too" {
+  expect_answer("hopper --sides 3 --slope 15 --miter 47,60 --bevel 45 --support left", stdout: """
+    Hopper, outside face showing: 3 sides, 15.0° slope from level
+    Saw: miter 47.0° left, 60.0° right; bevel 45.0° left, 45.0° right; support on the left
+
+    End    Miter        Bevel        Lay the board  At the fence  Keep
+    left   59.1° right  13.0° right  face up        bottom edge   left of blade
+    right  59.1° right  13.0° left   face down      bottom edge   left of blade
+
+    For each 0.1° that a dial is off, the gap between two 100x19mm boards widens by:
+      miter  0.688 mm
+      bevel  0.068 mm
+    The miter matters most.
+
+    """)
+}
+
 test "an end that's out of reach goes on the support, and needs that way's angles" {
   expect_answer("hopper --sides 3 --slope 80 --bevel 45 --support left", exit_code: 1, stdout: """
     Hopper, outside face showing: 3 sides, 80.0° slope from level

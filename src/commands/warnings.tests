@@ -60,6 +60,44 @@ test "a room that can't close is cut with a warning" {
     """)
 }
 
+test "a room that turns a tenth too far is warned of" {
+  input = """
+    north 3600mm inside 90
+    east 2400mm inside 90
+    south 3600mm inside 90
+    west 2400mm inside 69.95
+
+    """
+  expect_answer("room --spring 38 --miter 60 --bevel 48", input, stdout: """
+    Crown for a room: 38.0° spring angle, 100x19mm molding
+    Saw: miter 60.0° left, 60.0° right; bevel 48.0° left, 48.0° right
+    Check the plan: its corners turn through 380.1°, not 360°. A wall or a butt may be missing.
+
+    Wall   End    Corner        Miter        Bevel        Lay the board  At the fence  Keep
+    north  left   inside 70.0°  41.4° left   40.2° right  face up        top edge      right of blade
+    north  right  inside 90.0°  31.6° right  33.9° left   face up        top edge      left of blade
+    east   left   inside 90.0°  31.6° left   33.9° right  face up        top edge      right of blade
+    east   right  inside 90.0°  31.6° right  33.9° left   face up        top edge      left of blade
+    south  left   inside 90.0°  31.6° left   33.9° right  face up        top edge      right of blade
+    south  right  inside 90.0°  31.6° right  33.9° left   face up        top edge      left of blade
+    west   left   inside 90.0°  31.6° left   33.9° right  face up        top edge      right of blade
+    west   right  inside 70.0°  41.4° right  40.2° left   face up        top edge      left of blade
+
+    Wall   Length   Blank
+    north  3600 mm  3600 mm
+    east   2400 mm  2400 mm
+    south  3600 mm  3600 mm
+    west   2400 mm  2400 mm
+    Molding needed: 12000 mm, before kerfs and waste.
+
+    For each 0.1° that a dial is off, the gap between two 100x19mm boards widens by:
+      miter  0.393 mm
+      bevel  0.087 mm
+    The miter matters most.
+
+    """)
+}
+
 test "a run around a column closes too" {
   input = """
     front 20-1/32in outside 95
