@@ -1,4 +1,4 @@
-const plank = Board { width: 100, thickness: 19, unit: :millimeters }
+import ./samples { plank }
 
 data Sample {
   length: Extent,

@@ -1,13 +1,12 @@
 // Follows the printed instructions on a model of a saw, and holds the board up to its corner. The
 // model uses nothing of the program's but its text.
 import vectors { Vec3, vec3 }
+import ./samples { plank, with_even_bevel }
 import ./saw { Side, Travel }
 import ./workshop {
   Instructions, expect_best_way, expect_same_shape, halving_surface, misfit, read_cells, saw_board,
-  split_row, true_ways_to_cut, ways_to_cut, with_angles, with_even_bevel,
+  split_row, true_ways_to_cut, ways_to_cut, with_angles,
 }
-
-const plank = Board { width: 100, thickness: 19, unit: :millimeters }
 
 fn read_instructions(text: Str, end: End) -> Instructions {
   row = text.lines().first_where(line => line.starts_with(end.name)) else panic("an end has a row")

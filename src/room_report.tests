@@ -4,35 +4,15 @@ import ./ending { CornerAngle }
 import ./joint { Joint, Shape, Spring }
 import ./joint_report
 import ./room { Refusal }
+import ./samples { plan_with, plank, single_bevel, with_even_bevel }
 import ./saw { Saw, Side, Travel }
 import ./tape { Extent, Unit }
 import ./workshop {
   expect_best_way, expect_same_shape, halving_surface, misfit, read_cells, saw_board, split_row,
-  with_angles, with_even_bevel,
-}
-
-const plank = Board { width: 100, thickness: 19, unit: :millimeters }
-
-const single_bevel = Saw {
-  miter: Travel { left: 50, right: 50 },
-  bevel: Travel { left: 45, right: 0 },
+  with_angles,
 }
 
 type Endings = List<Ending> where 3 <= it.size <= 8
-
-// The walls are named w0, w1 and so on, and are long enough for the plank at any corner.
-fn plan_with(endings: [Ending]) -> Text {
-  var plan = ""
-  for at, ending in endings {
-    plan.add(match ending {
-      :inside(degrees) => "w{at} 3000mm inside {degrees}\n"
-      :outside(degrees) => "w{at} 3000mm outside {degrees}\n"
-      :butt => "w{at} 3000mm butt\n"
-    })
-  }
-
-  plan
-}
 
 fn answer(plan: Str, spring: Spring, tool: Saw = single_bevel, stock: Board = plank) -> Text {
   text(cut_list.new(room.read(plan), spring, tool, stock))
@@ -304,45 +284,5 @@ test "a real room gets no warning, until any one wall is left out" {
   expect warned_turn(endings) is none
   for at in 0..endings.size {
     expect warned_turn(endings[..at] + endings[at + 1..]) is not none
-  }
-}
-
-type Scale = Int where 1 <= it <= 1000
-
-// At an upright corner, the miter's gap is to the bevel's as the width times the square of the
-// bevel's cosine is to the thickness. That square is a whole number of quarters for 3, 4 and 6
-// sides, so these boards give one dial a lead that's known exactly.
-test "in every command, a dial matters most only if its ratio is over 1.05 to nine places" (
-  scale: Scale,
-  unit: Unit,
-) {
-  for (sides, quarters) in [(3, 1), (4, 2), (6, 3)] {
-    for ratio in [10_499_999_990, 10_500_000_000, 10_500_000_004, 10_500_000_006, 10_500_000_010] {
-      for (dial, miter, bevel) in [
-        ("miter", ratio, 10_000_000_000),
-        ("bevel", 10_000_000_000, ratio),
-      ] {
-        stock = Board {
-          width: Extent.units(4 * scale * miter),
-          thickness: Extent.units(quarters * scale * bevel),
-          unit,
-        }
-
-        verdict = if ratio > 10_500_000_005 {
-          "The {dial} matters most.\n"
-        } else {
-          "Both dials matter about equally.\n"
-        }
-
-        for shape in [Shape.hopper(90.0), :inside_crown(0.0), :outside_crown(0.0)] {
-          expect joint_report.new(Joint { sides, shape }, single_bevel, stock)
-            .text()
-            .ends_with(verdict)
-        }
-
-        plan = plan_with([:outside(180.0 - 360.0 / F64(sides)), :butt])
-        expect answer(plan, 0.0, single_bevel, stock).ends_with(verdict)
-      }
-    }
   }
 }

@@ -1,9 +1,5 @@
 import ./joint { Joint }
-
-const single_bevel = Saw {
-  miter: Travel { left: 50, right: 50 },
-  bevel: Travel { left: 45, right: 0 },
-}
+import ./samples { single_bevel }
 
 expect Travel.read("50") == Travel { left: 50, right: 50 }
 expect Travel.read("22.5,0") == Travel { left: 22.5, right: 0 }

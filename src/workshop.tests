@@ -161,8 +161,3 @@ pub fn expect_same_shape(before: Instructions, after: Instructions) {
   expect after.is_face_up == before.is_face_up
   if after.is_left_of_blade == before.is_left_of_blade { expect after == before }
 }
-
-// A generated saw seldom bevels as far each way, which gives a cut that's out of reach a choice.
-pub fn with_even_bevel(tool: Saw) -> Saw {
-  Saw { ..tool, bevel: Travel { left: tool.bevel.left, right: tool.bevel.left } }
-}
