@@ -4,20 +4,13 @@ import vectors { Vec3, vec3 }
 import ./samples { plank, with_even_bevel }
 import ./saw { Side, Travel }
 import ./workshop {
-  Instructions, expect_best_way, expect_same_shape, halving_surface, misfit, read_cells, saw_board,
-  split_row, true_ways_to_cut, ways_to_cut, with_angles,
+  Instructions, expect_honest_end, expect_same_shape, halving_surface, misfit, read_cells,
+  read_needed, saw_board, split_row, true_ways_to_cut, ways_to_cut,
 }
 
 fn read_instructions(text: Str, end: End) -> Instructions {
   row = text.lines().first_where(line => line.starts_with(end.name)) else panic("an end has a row")
   read_cells(split_row(row)[1..])
-}
-
-// Returns the end's row with the angles that it's said to need, if the text has such a line.
-fn read_needed(text: Str, end: End) -> Instructions? {
-  (_, rest) = text.cut_text("Laid that way, the {end.name} end needs ")
-  (angles, _) = (try rest).cut_text(".\n")
-  with_angles(read_instructions(text, end), angles)
 }
 
 fn true_surface(corner: Joint, end: End) -> Vec3<F64> {
@@ -30,20 +23,14 @@ fn expect_honest_report(corner: Joint, tool: Saw) {
 
   for end in End.all {
     told = read_instructions(text, end)
-    expect -F64(tool.miter.left) <= told.miter <= F64(tool.miter.right)
-    expect -F64(tool.bevel.left) <= told.bevel <= F64(tool.bevel.right)
+    needed = read_needed(text, "Laid that way, the {end.name} end", told)
+    wanted = true_surface(corner, end)
+    expect text.contains("No setting") == (needed is not none)
+    expect_honest_end(told, needed, wanted, tool)
 
-    // Rounding moves each dial by up to 0.05 degrees, and so the plane by up to 0.0708. A dial that
-    // stops short is at least 0.05 off, which is at least 0.025 of the plane's.
-    degrees_off = misfit(true_surface(corner, end), saw_board(told))
-    if text.contains("No setting") {
-      expect degrees_off > 0.024
-    } else {
-      expect degrees_off < 0.071
-    }
-
-    expect text.contains("No setting") == (read_needed(text, end) is not none)
-    expect_best_way(told, read_needed(text, end), true_surface(corner, end), tool)
+    // A dial that stops short is at least 0.05 degrees off. At a joint, whose bevel is 60 at most,
+    // that moves the plane by at least 0.025.
+    if needed is not none { expect misfit(wanted, saw_board(told)) > 0.024 }
   }
 }
 

@@ -8,8 +8,7 @@ import ./samples { plan_with, plank, single_bevel, with_even_bevel }
 import ./saw { Saw, Side, Travel }
 import ./tape { Extent, Unit }
 import ./workshop {
-  expect_best_way, expect_same_shape, halving_surface, misfit, read_cells, saw_board, split_row,
-  with_angles,
+  expect_honest_end, expect_same_shape, halving_surface, read_cells, read_needed, split_row,
 }
 
 type Endings = List<Ending> where 3 <= it.size <= 8
@@ -31,13 +30,6 @@ fn lengths_and_gaps(printed: Str) -> Str {
   printed.cut_text("Blank\n").1 else panic("there's no table")
 }
 
-// Returns the angles that an end is said to need, if it has such a line.
-fn needed_angles(printed: Str, name: Str, end: End) -> Str? {
-  (_, rest) =
-    printed.cut_text("Out of reach, so the closest is shown: {name}, {end.name} end, needs ")
-  (try rest).cut_text(".\n").0
-}
-
 fn expect_honest_row(
   printed: Str,
   row: [Str],
@@ -57,16 +49,9 @@ fn expect_honest_row(
   expect ((printed_angle?.to_float() else 180.0) - degrees).abs() < 0.050001
 
   told = read_cells(row[3..])
-  expect -F64(tool.miter.left) <= told.miter <= F64(tool.miter.right)
-  expect -F64(tool.bevel.left) <= told.bevel <= F64(tool.bevel.right)
-
+  lead = "Out of reach, so the closest is shown: {row[0]}, {end.name} end,"
   wanted = halving_surface(shape, 90.0 - degrees / 2.0, end)
-  if needed_angles(printed, row[0], end) is some(angles) {
-    expect_best_way(told, with_angles(told, angles), wanted, tool)
-  } else {
-    expect misfit(wanted, saw_board(told)) < 0.071
-    expect_best_way(told, none, wanted, tool)
-  }
+  expect_honest_end(told, read_needed(printed, lead, told), wanted, tool)
 }
 
 fn expect_pieces_to_meet(endings: [Ending], spring: Spring, tool: Saw) {

@@ -34,10 +34,13 @@ pub fn read_cells(cells: [Str]) -> Instructions {
   }
 }
 
-// Returns a row with other angles, such as "miter 56.1° right and bevel 46.7° left".
-pub fn with_angles(row: Instructions, angles: Str) -> Instructions? {
-  (miter, bevel) = (try angles.strip_prefix("miter ")).cut_text(" and bevel ")
-  Instructions { ..row, miter: read_dial(miter), bevel: read_dial(try bevel) }
+// Returns the row with the angles that follow `lead`, such as "miter 56.1° right and bevel 46.7°
+// left", or none if the answer has no such line.
+pub fn read_needed(answer: Str, lead: Str, row: Instructions) -> Instructions? {
+  (_, rest) = answer.cut_text("{lead} needs miter ")
+  (angles, _) = (try rest).cut_text(".\n")
+  (miter, some(bevel)) = angles.cut_text(" and bevel ") else panic("an end needs two angles")
+  Instructions { ..row, miter: read_dial(miter), bevel: read_dial(bevel) }
 }
 
 // Returns where the board's right end, its top edge and its face point as it lies on the saw. There
@@ -82,6 +85,9 @@ pub fn halving_surface(shape: Shape, half_turn_degrees: F64, end: End) -> Vec3<F
 
 // Returns the angle in degrees between those two.
 pub fn misfit(wanted: Vec3<F64>, sawn: Vec3<F64>) -> F64 { (sawn - wanted).length().to_degrees() }
+
+// Rounding moves each dial by up to 0.05 degrees, and so the plane by up to 0.0708.
+fn fits(wanted: Vec3<F64>, told: Instructions) -> Bool { misfit(wanted, saw_board(told)) < 0.071 }
 
 // Rounds to a tenth of a degree. What's a tie to nine places goes away from zero.
 fn on_dial(degrees: F64) -> F64 {
@@ -129,19 +135,26 @@ fn by_preference(ways: [Instructions], tool: Saw) -> List<Instructions> {
 }
 
 // Takes an end's row, and what the end is said to need if it's called out of reach.
-pub fn expect_best_way(
+pub fn expect_honest_end(
   told: Instructions,
   said_to_need: Instructions?,
   wanted: Vec3<F64>,
   tool: Saw,
 ) {
+  expect -F64(tool.miter.left) <= told.miter <= F64(tool.miter.right)
+  expect -F64(tool.bevel.left) <= told.bevel <= F64(tool.bevel.right)
+  if said_to_need is none { expect fits(wanted, told) }
+  expect_best_way(told, said_to_need, wanted, tool)
+}
+
+fn expect_best_way(told: Instructions, said_to_need: Instructions?, wanted: Vec3<F64>, tool: Saw) {
   ways = by_preference(ways_to_cut(wanted), tool)
   is_out_of_reach = not ways.any(way => can_dial(tool, way))
   chosen = ways.find_where(
     way => told == Instructions { ..way, miter: told.miter, bevel: told.bevel }
   ) else panic("the wrong side of the blade is kept")
   needed = ways[chosen]
-  expect misfit(wanted, saw_board(needed)) < 0.071
+  expect fits(wanted, needed)
   expect said_to_need == if is_out_of_reach { some(needed) } else { none }
 
   // No way is closer on either dial, and those that are preferred are further off.
