@@ -34,8 +34,8 @@ pub fn shortest(length: Extent, left: Billionths, right: Billionths, unit: Unit)
   face_edge = back_edge + left + right
   if min(back_edge, face_edge) < tolerance { return none }
 
-  marked = tape.billionths(tape.nearest(length, unit), unit)
-  tape.round_up(max(back_edge, marked) + max(left, 0) + max(right, 0), unit)
+  longer = max(back_edge, tape.billionths(tape.nearest(length, unit), unit))
+  tape.round_up(longer + max(left, 0) + max(right, 0), unit)
 }
 
 // Whether a board reaches from the start of either edge to the stop of either, or falls short by

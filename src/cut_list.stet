@@ -7,10 +7,10 @@ import ./gap { Sensitivity }
 import ./joint { End, Spring }
 import ./model { is_mirror_image, sawn_surface }
 import ./room { Refusal, Room, Wall }
-import ./saw { Plan, Saw, reaches }
+import ./saw { Recipe, Saw, reaches }
 import ./tape { Steps, Unit }
 
-pub data PieceEnd { ending: Ending, plan: Plan }
+pub data PieceEnd { ending: Ending, recipe: Recipe }
 pub data Piece { name: Text, length: Steps, blank: Steps, left: PieceEnd, right: PieceEnd }
 
 pub type CutList {
@@ -22,11 +22,12 @@ pub type CutList {
 }
   // Whatever is printed as a setting is one that the saw reaches.
   claim every piece in @pieces {
-    reaches(@saw, piece.left.plan.dialed) and reaches(@saw, piece.right.plan.dialed)
+    reaches(@saw, piece.left.recipe.dialed) and reaches(@saw, piece.right.recipe.dialed)
   }
-  // Each end has the plan for its own cut, as in a report on a single joint.
+  // Each end has the recipe for its own cut, as in a report on a single joint.
   claim every piece in @pieces {
-    is_planned(piece.left, :left, @spring, @saw) and is_planned(piece.right, :right, @spring, @saw)
+    has_own_recipe(piece.left, :left, @spring, @saw)
+      and has_own_recipe(piece.right, :right, @spring, @saw)
   }
   // Each piece meets the next, and the last meets the first.
   claim every at, piece in @pieces { meets(piece.right, @pieces[(at + 1) % @pieces.size].left) }
@@ -48,7 +49,7 @@ pub fn new(layout: Room, spring: Spring, tool: Saw, stock: Board) -> CutList {
   }
 
   var pieces = List<Piece>()
-  for at in 0..layout.walls.size { pieces.push(plan_piece(layout, at, spring, tool, stock)) }
+  for at in 0..layout.walls.size { pieces.push(piece_for(layout, at, spring, tool, stock)) }
 
   prove every at, piece in pieces { meets(piece.right, pieces[(at + 1) % pieces.size].left) } by {
     ends_meet(piece.right, pieces[(at + 1) % pieces.size].left, spring, tool)
@@ -57,7 +58,7 @@ pub fn new(layout: Room, spring: Spring, tool: Saw, stock: Board) -> CutList {
   CutList { pieces, unit: layout.unit, spring, saw: tool, stock }
 }
 
-fn plan_piece(layout: Room, at: Size, spring: Spring, tool: Saw, stock: Board) -> Piece {
+fn piece_for(layout: Room, at: Size, spring: Spring, tool: Saw, stock: Board) -> Piece {
   require at < layout.walls.size
   claim if succeeds { identical(result.left.ending, layout.ending(at, :left)) }
   claim if succeeds { identical(result.right.ending, layout.ending(at, :right)) }
@@ -76,13 +77,13 @@ fn plan_piece(layout: Room, at: Size, spring: Spring, tool: Saw, stock: Board) -
     name: wall.name,
     length: tape.nearest(wall.length, layout.unit),
     blank: shortest,
-    left: plan_end(left, :left, spring, tool),
-    right: plan_end(right, :right, spring, tool),
+    left: piece_end(left, :left, spring, tool),
+    right: piece_end(right, :right, spring, tool),
   }
 }
 
-fn plan_end(ending: Ending, end: End, spring: Spring, tool: Saw) -> PieceEnd {
-  PieceEnd { ending, plan: tool.plan(ending.exact_cut(spring).setting(end), end) }
+fn piece_end(ending: Ending, end: End, spring: Spring, tool: Saw) -> PieceEnd {
+  PieceEnd { ending, recipe: tool.recipe(ending.exact_cut(spring).setting(end), end) }
 }
 
 pub fn Piece.end(self, end: End) -> PieceEnd {
@@ -94,11 +95,11 @@ pub fn Piece.end(self, end: End) -> PieceEnd {
 
 pub fn CutList.is_exact(self) -> Bool {
   claim result == every piece in @pieces {
-    piece.left.plan.dialed == piece.left.plan.needed
-      and piece.right.plan.dialed == piece.right.plan.needed
+    piece.left.recipe.dialed == piece.left.recipe.needed
+      and piece.right.recipe.dialed == piece.right.recipe.needed
   }
 
-  @pieces.all(piece => piece.left.plan.is_exact() and piece.right.plan.is_exact())
+  @pieces.all(piece => piece.left.recipe.is_exact() and piece.right.recipe.is_exact())
 }
 
 // Returns how far the corners turn in all, if there's no butt and the room is far from closing.
@@ -122,26 +123,26 @@ pub fn CutList.largest_rates(self) -> Sensitivity? {
   }
 }
 
-spec fn is_planned(cut_end: PieceEnd, end: End, spring: Spring, tool: Saw) -> Bool {
+spec fn has_own_recipe(cut_end: PieceEnd, end: End, spring: Spring, tool: Saw) -> Bool {
   cut_end.ending.exact_cut(spring).setting(end) returns _
-    and cut_end.plan == tool.plan(cut_end.ending.exact_cut(spring).setting(end), end)
+    and cut_end.recipe == tool.recipe(cut_end.ending.exact_cut(spring).setting(end), end)
 }
 
 // Whether two ends are at the same corner, and leave mirror images when each is laid and kept as
 // it's told, and sawn at the angles that it needs.
 spec fn meets(right: PieceEnd, left: PieceEnd) -> Bool {
   identical(right.ending, left.ending)
-    and is_mirror_image(surface(right.plan, :right), surface(left.plan, :left))
+    and is_mirror_image(needed_surface(right.recipe, :right), needed_surface(left.recipe, :left))
 }
 
 proof fn ends_meet(right: PieceEnd, left: PieceEnd, spring: Spring, tool: Saw) {
-  require is_planned(right, :right, spring, tool), is_planned(left, :left, spring, tool)
+  require has_own_recipe(right, :right, spring, tool), has_own_recipe(left, :left, spring, tool)
   require identical(right.ending, left.ending)
   claim meets(right, left)
 }
 
-spec fn surface(plan: Plan, end: End) -> model.Direction {
-  sawn_surface(plan.placement, plan.placement.kept_side(end), plan.needed)
+spec fn needed_surface(recipe: Recipe, end: End) -> model.Direction {
+  sawn_surface(recipe.placement, recipe.placement.kept_side(end), recipe.needed)
 }
 
 spec fn is_piece_for(piece: Piece, wall: Wall, unit: Unit, spring: Spring, stock: Board) -> Bool {

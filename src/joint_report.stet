@@ -5,26 +5,26 @@ import ./board { Board }
 import ./gap
 import ./joint { End, Joint, Setting }
 import ./model { is_same_cut }
-import ./saw { Placement, Plan, Saw, reaches }
-import ./wording { end_word, gap_lines, plan_cells, plan_headings, setting_text }
+import ./saw { Placement, Recipe, Saw, reaches }
+import ./wording { end_word, gap_lines, recipe_cells, recipe_headings, setting_text }
 
-pub type Report { corner: Joint, saw: Saw, stock: Board, left: Plan, right: Plan }
+pub type Report { corner: Joint, saw: Saw, stock: Board, left: Recipe, right: Recipe }
   // Whatever is printed as a setting is one that the saw reaches.
   claim reaches(@saw, @left.dialed) and reaches(@saw, @right.dialed)
-  // Each end has the plan for its own cut.
-  claim if @corner.setting(:left) returns cut { @left == @saw.plan(cut, :left) }
-  claim if @corner.setting(:right) returns cut { @right == @saw.plan(cut, :right) }
+  // Each end has the recipe for its own cut.
+  claim if @corner.setting(:left) returns cut { @left == @saw.recipe(cut, :left) }
+  claim if @corner.setting(:right) returns cut { @right == @saw.recipe(cut, :right) }
 
 pub fn new(corner: Joint, tool: Saw, stock: Board) -> Report {
   claim identical(result.corner, corner) and result.saw == tool and result.stock == stock
 
-  left = tool.plan(corner.setting(:left), :left)
-  right = tool.plan(corner.setting(:right), :right)
+  left = tool.recipe(corner.setting(:left), :left)
+  right = tool.recipe(corner.setting(:right), :right)
   Report { corner, saw: tool, stock, left, right }
 }
 
-fn Report.plan(self, end: End) -> Plan {
-  claim if @corner.setting(end) returns cut { result == @saw.plan(cut, end) }
+fn Report.recipe(self, end: End) -> Recipe {
+  claim if @corner.setting(end) returns cut { result == @saw.recipe(cut, end) }
 
   match end {
     :left => @left
@@ -71,20 +71,20 @@ fn title(corner: Joint) -> Text {
 }
 
 fn Report.settings_table(self) -> Text {
-  unicode.format_table([["End"] + plan_headings, @settings_row(:left), @settings_row(:right)], [])
+  unicode.format_table([["End"] + recipe_headings, @settings_row(:left), @settings_row(:right)], [])
 }
 
 fn Report.settings_row(self, end: End) -> List<Text> {
   claim result.size == 6 and result[0] == end_word(end)
-  claim result[1..] == plan_cells(@plan(end), end)
+  claim result[1..] == recipe_cells(@recipe(end), end)
 
-  [end.name] + plan_cells(@plan(end), end)
+  [end.name] + recipe_cells(@recipe(end), end)
 }
 
 fn Report.needed_line(self, end: End) -> Text {
-  spec needed = @plan(end).needed
+  spec needed = @recipe(end).needed
   spec angles = "miter " + dial_text(needed.miter) + " and bevel " + dial_text(needed.bevel)
   claim result == "Laid that way, the " + end_word(end) + " end needs " + angles + ".\n"
 
-  "Laid that way, the {end.name} end needs {setting_text(@plan(end).needed)}.\n"
+  "Laid that way, the {end.name} end needs {setting_text(@recipe(end).needed)}.\n"
 }

@@ -4,7 +4,7 @@ import vectors { Vec3, vec3 }
 import ./samples { plank, with_even_bevel }
 import ./saw { Side, Travel }
 import ./workshop {
-  Instructions, expect_honest_end, expect_same_shape, halving_surface, misfit, read_cells,
+  Instructions, expect_honest_end, expect_same_surface, halving_surface, misfit, read_cells,
   read_needed, saw_board, split_row, true_ways_to_cut, ways_to_cut,
 }
 
@@ -102,7 +102,10 @@ test "the support changes no end's shape, nor the gap, nor what's in reach" (
     expect after.is_exact() == before.is_exact()
     expect after.text().lines().last_items(4) == before.text().lines().last_items(4)
     for end in End.all {
-      expect_same_shape(read_instructions(before.text(), end), read_instructions(after.text(), end))
+      expect_same_surface(
+        read_instructions(before.text(), end),
+        read_instructions(after.text(), end),
+      )
     }
 
     expect_honest_report(corner, Saw { ..tool, support: side })

@@ -24,22 +24,22 @@ data Options {
 }
 
 type Command =
-  | hopper(Hopper)  // a box or a planter with sloping walls
-  | crown(Crown)    // crown molding, cut lying flat
-  | room(Room)      // a cut list for crown molding, from a room's plan on standard input
+  | hopper(HopperOptions)  // a box or a planter with sloping walls
+  | crown(CrownOptions)    // crown molding, cut lying flat
+  | room(RoomOptions)      // a cut list for crown molding, from a room's plan on standard input
 
-data Hopper {
+data HopperOptions {
   sides: Sides,  // how many walls it has
   slope: Slope,  // the walls' angle from level: 90 is upright, and more leans inward
 }
 
-data Crown {
+data CrownOptions {
   sides: Sides,    // how many walls the room has: 4 for square corners
   spring: Spring,  // the angle between the wall and the molding's back, often 38 or 45
   outside: Bool,   // for outside corners, as around a cabinet or a column
 }
 
-data Room {
+data RoomOptions {
   spring: Spring,  // the angle between the wall and the molding's back, often 38 or 45
 }
 
@@ -51,13 +51,13 @@ Options is cli.Cli {
   board as "--board SIZE"
 }
 
-Hopper is cli.Cli { sides as "--sides N", slope as "--slope DEGREES" }
-Crown is cli.Cli { sides as "--sides N", spring as "--spring DEGREES" }
-Room is cli.Cli { spring as "--spring DEGREES" }
+HopperOptions is cli.Cli { sides as "--sides N", slope as "--slope DEGREES" }
+CrownOptions is cli.Cli { sides as "--sides N", spring as "--spring DEGREES" }
+RoomOptions is cli.Cli { spring as "--spring DEGREES" }
 
-fn Hopper.joint(self) -> Joint { Joint { sides: @sides, shape: :hopper(@slope) } }
+fn HopperOptions.joint(self) -> Joint { Joint { sides: @sides, shape: :hopper(@slope) } }
 
-fn Crown.joint(self) -> Joint {
+fn CrownOptions.joint(self) -> Joint {
   Joint {
     sides: @sides,
     shape: if @outside { :outside_crown(@spring) } else { :inside_crown(@spring) },
@@ -105,6 +105,6 @@ fn main() -> u8 {
   match options.command {
     :hopper(hopper) => print_report(hopper.joint(), tool, stock)
     :crown(crown) => print_report(crown.joint(), tool, stock)
-    :room(Room { spring }) => print_cut_list(spring, tool, stock)
+    :room(RoomOptions { spring }) => print_cut_list(spring, tool, stock)
   }
 }

@@ -6,7 +6,7 @@ import ./cut_list { CutList, Piece }
 import ./ending { Ending }
 import ./joint { End }
 import ./tape
-import ./wording { end_word, gap_lines, plan_cells, plan_headings, setting_text }
+import ./wording { end_word, gap_lines, recipe_cells, recipe_headings, setting_text }
 
 pub fn text(list: CutList) -> Text {
   var sections: List<Text> = [
@@ -27,7 +27,7 @@ fn out_of_reach_lines(list: CutList) -> Text {
   var lines = ""
   for piece in list.pieces {
     for end in End.all {
-      if not piece.end(end).plan.is_exact() { lines.add(out_of_reach_line(piece, end)) }
+      if not piece.end(end).recipe.is_exact() { lines.add(out_of_reach_line(piece, end)) }
     }
   }
 
@@ -36,12 +36,12 @@ fn out_of_reach_lines(list: CutList) -> Text {
 
 fn out_of_reach_line(piece: Piece, end: End) -> Text {
   name = printf.replace_control_chars(piece.name)
-  needed = setting_text(piece.end(end).plan.needed)
+  needed = setting_text(piece.end(end).recipe.needed)
   "Out of reach, so the closest is shown: {name}, {end.name} end, needs {needed}.\n"
 }
 
 fn settings_table(list: CutList) -> Text {
-  var rows: List<List<Text>> = [["Wall", "End", "Corner"] + plan_headings]
+  var rows: List<List<Text>> = [["Wall", "End", "Corner"] + recipe_headings]
   for piece in list.pieces {
     for end in End.all { rows.push(settings_row(piece, end)) }
   }
@@ -50,11 +50,12 @@ fn settings_table(list: CutList) -> Text {
 }
 
 fn settings_row(piece: Piece, end: End) -> List<Text> {
-  spec plan = if end == :left { piece.left.plan } else { piece.right.plan }
+  spec recipe = if end == :left { piece.left.recipe } else { piece.right.recipe }
   claim result.size == 8 and result[0] == piece.name and result[1] == end_word(end)
-  claim result[3..] == plan_cells(plan, end)
+  claim result[3..] == recipe_cells(recipe, end)
 
-  [piece.name, end.name, ending_text(piece.end(end).ending)] + plan_cells(piece.end(end).plan, end)
+  [piece.name, end.name, ending_text(piece.end(end).ending)]
+    + recipe_cells(piece.end(end).recipe, end)
 }
 
 fn ending_text(ending: Ending) -> Text {

@@ -8,7 +8,7 @@ import ./samples { plan_with, plank, single_bevel, with_even_bevel }
 import ./saw { Saw, Side, Travel }
 import ./tape { Extent, Unit }
 import ./workshop {
-  expect_honest_end, expect_same_shape, halving_surface, read_cells, read_needed, split_row,
+  expect_honest_end, expect_same_surface, halving_surface, read_cells, read_needed, split_row,
 }
 
 type Endings = List<Ending> where 3 <= it.size <= 8
@@ -112,7 +112,7 @@ test "the support changes no end's shape, no length, blank or gap, nor what's in
     before_text = text(before)
     before_rows = rows_under(before_text, "Corner")
     for at, row in rows_under(text(after), "Corner") {
-      expect_same_shape(read_cells(before_rows[at][3..]), read_cells(row[3..]))
+      expect_same_surface(read_cells(before_rows[at][3..]), read_cells(row[3..]))
     }
 
     expect_pieces_to_meet(endings, spring, Saw { ..tool, support: side })

@@ -77,36 +77,36 @@ claim every is_flipped: Bool {
 pub type Side = left | right
 
 // How to cut one end. `dialed` is as close as the saw gets to `needed`.
-pub data Plan { placement: Placement, needed: Setting, dialed: Setting }
+pub data Recipe { placement: Placement, needed: Setting, dialed: Setting }
 
-pub fn Plan.is_exact(self) -> Bool {
+pub fn Recipe.is_exact(self) -> Bool {
   claim result == (@dialed.miter == @needed.miter and @dialed.bevel == @needed.bevel)
 
   @dialed == @needed
 }
 
-fn Plan.shortfall(self) -> Degrees {
+fn Recipe.shortfall(self) -> Degrees {
   (@needed.miter - @dialed.miter).abs() + (@needed.bevel - @dialed.bevel).abs()
 }
 
 fn Travel.nearest(self, wanted: Dial) -> Dial { wanted.clamp(-@left, @right) }
 
-fn Saw.plan_for(self, placement: Placement, face_up: Setting) -> Plan {
+fn Saw.recipe_for(self, placement: Placement, face_up: Setting) -> Recipe {
   needed = placement.equivalent(face_up)
   dialed = Setting { miter: @miter.nearest(needed.miter), bevel: @bevel.nearest(needed.bevel) }
-  Plan { placement, needed, dialed }
+  Recipe { placement, needed, dialed }
 }
 
-// The plan with the lowest rank is the best. The support is never a reason to miss the cut by more,
-// or to turn the board face down.
-fn Saw.rank(self, plan: Plan, end: End) -> (Degrees, Bool, Bool) {
-  hangs_off = @support is some(side) and side != plan.placement.kept_side(end)
-  (plan.shortfall(), plan.placement.is_flipped, hangs_off)
+// The recipe with the lowest rank is the best. The support is never a reason to miss the cut by
+// more, or to turn the board face down.
+fn Saw.rank(self, recipe: Recipe, end: End) -> (Degrees, Bool, Bool) {
+  hangs_off = @support is some(side) and side != recipe.placement.kept_side(end)
+  (recipe.shortfall(), recipe.placement.is_flipped, hangs_off)
 }
 
-// Chooses how to make the cut that `face_up` makes on this end. Of plans with the same rank, it
+// Chooses how to make the cut that `face_up` makes on this end. Of recipes with the same rank, it
 // takes the first.
-pub fn Saw.plan(self, face_up: Setting, end: End) -> Plan {
+pub fn Saw.recipe(self, face_up: Setting, end: End) -> Recipe {
   // The saw reaches the setting that's given, and `needed` is the same cut as was asked for.
   claim reaches(self, result.dialed)
   claim result.needed == result.placement.equivalent(face_up)
@@ -141,10 +141,10 @@ pub fn Saw.plan(self, face_up: Setting, end: End) -> Plan {
     }
   }
 
-  var best = @plan_for(:face_up, face_up)
+  var best = @recipe_for(:face_up, face_up)
   for placement in Placement.all {
-    plan = @plan_for(placement, face_up)
-    if @rank(plan, end) < @rank(best, end) { best = plan }
+    recipe = @recipe_for(placement, face_up)
+    if @rank(recipe, end) < @rank(best, end) { best = recipe }
   }
 
   best
@@ -152,13 +152,13 @@ pub fn Saw.plan(self, face_up: Setting, end: End) -> Plan {
 
 // Naming a support does no harm, even to a cut that's out of reach.
 pub proof fn support_only_turns_the_board(saw: Saw, face_up: Setting, end: End) {
-  spec before = Saw { ..saw, support: none }.plan(face_up, end)
-  spec after = saw.plan(face_up, end)
-  claim shape(after, end) == shape(before, end)
+  spec before = Saw { ..saw, support: none }.recipe(face_up, end)
+  spec after = saw.recipe(face_up, end)
+  claim dialed_surface(after, end) == dialed_surface(before, end)
   claim after.is_exact() == before.is_exact()
   claim after.placement.is_flipped == before.placement.is_flipped
 
-  // A plan only changes if that moves the piece onto the support.
+  // A recipe only changes if that moves the piece onto the support.
   claim if after != before {
     is_supported(saw, end, after.placement) and not is_supported(saw, end, before.placement)
   }
@@ -168,8 +168,8 @@ pub proof fn support_only_turns_the_board(saw: Saw, face_up: Setting, end: End) 
 }
 
 // Returns the surface that's left on the piece when it's laid, sawn and kept as it's told.
-spec fn shape(plan: Plan, end: End) -> model.Direction {
-  sawn_surface(plan.placement, plan.placement.kept_side(end), plan.dialed)
+spec fn dialed_surface(recipe: Recipe, end: End) -> model.Direction {
+  sawn_surface(recipe.placement, recipe.placement.kept_side(end), recipe.dialed)
 }
 
 pub spec fn reaches(saw: Saw, setting: Setting) -> Bool {
@@ -200,12 +200,12 @@ spec fn is_toward(dialed: Dial, needed: Dial) -> Bool {
 
 spec fn distance(a: Degrees, b: Degrees) -> Int { max(a.units - b.units, b.units - a.units) }
 
-spec fn is_as_close(plan: Plan, needed: Setting, dialed: Setting) -> Bool {
-  distance(plan.needed.miter, plan.dialed.miter) <= distance(needed.miter, dialed.miter)
-    and distance(plan.needed.bevel, plan.dialed.bevel) <= distance(needed.bevel, dialed.bevel)
+spec fn is_as_close(recipe: Recipe, needed: Setting, dialed: Setting) -> Bool {
+  distance(recipe.needed.miter, recipe.dialed.miter) <= distance(needed.miter, dialed.miter)
+    and distance(recipe.needed.bevel, recipe.dialed.bevel) <= distance(needed.bevel, dialed.bevel)
 }
 
-spec fn is_closer(plan: Plan, needed: Setting, dialed: Setting) -> Bool {
-  distance(plan.needed.miter, plan.dialed.miter) < distance(needed.miter, dialed.miter)
-    or distance(plan.needed.bevel, plan.dialed.bevel) < distance(needed.bevel, dialed.bevel)
+spec fn is_closer(recipe: Recipe, needed: Setting, dialed: Setting) -> Bool {
+  distance(recipe.needed.miter, recipe.dialed.miter) < distance(needed.miter, dialed.miter)
+    or distance(recipe.needed.bevel, recipe.dialed.bevel) < distance(needed.bevel, dialed.bevel)
 }

@@ -1,5 +1,4 @@
-// Lengths as they're typed, and as they're marked off a tape, in whole millimeters or sixteenths of
-// an inch.
+// Reads, rounds and prints lengths, in millimeters or in inches and their fractions.
 
 // A cut list is measured in steps, which are whole millimeters or sixteenths of an inch.
 pub table Unit | suffix: Str | gap_places: Int | steps: Int | in_millimeters: F64 {

@@ -4,7 +4,7 @@ import ./board { Board }
 import ./gap { Sensitivity }
 import ./joint { End, Setting }
 import ./model { sawn_surface }
-import ./saw { Plan, Saw, Travel }
+import ./saw { Recipe, Saw, Travel }
 import ./tape { Unit }
 import ./verdict { Verdict }
 
@@ -32,24 +32,24 @@ fn travel_text(travel: Travel) -> Text {
   "{size_text(travel.left)} left, {size_text(travel.right)} right"
 }
 
-pub const plan_headings: List<Text> = ["Miter", "Bevel", "Lay the board", "At the fence", "Keep"]
+pub const recipe_headings: List<Text> = ["Miter", "Bevel", "Lay the board", "At the fence", "Keep"]
 
-pub fn plan_cells(plan: Plan, end: End) -> List<Text> {
+pub fn recipe_cells(recipe: Recipe, end: End) -> List<Text> {
   claim result.size == 5
-  claim result[0] == dial_text(plan.dialed.miter)
-  claim result[1] == dial_text(plan.dialed.bevel)
-  claim result[2] == if plan.placement.is_flipped { "face down" } else { "face up" }
-  claim result[3] == if plan.placement.has_top_at_fence { "top edge" } else { "bottom edge" }
+  claim result[0] == dial_text(recipe.dialed.miter)
+  claim result[1] == dial_text(recipe.dialed.bevel)
+  claim result[2] == if recipe.placement.is_flipped { "face down" } else { "face up" }
+  claim result[3] == if recipe.placement.has_top_at_fence { "top edge" } else { "bottom edge" }
 
   // The row says to keep the piece that has the cut on this end.
-  claim result[4] == if is_kept_on_left(plan, end) { "left of blade" } else { "right of blade" }
+  claim result[4] == if is_kept_on_left(recipe, end) { "left of blade" } else { "right of blade" }
 
   [
-    dial_text(plan.dialed.miter),
-    dial_text(plan.dialed.bevel),
-    if plan.placement.is_flipped { "face down" } else { "face up" },
-    if plan.placement.has_top_at_fence { "top edge" } else { "bottom edge" },
-    "{plan.placement.kept_side(end).name} of blade",
+    dial_text(recipe.dialed.miter),
+    dial_text(recipe.dialed.bevel),
+    if recipe.placement.is_flipped { "face down" } else { "face up" },
+    if recipe.placement.has_top_at_fence { "top edge" } else { "bottom edge" },
+    "{recipe.placement.kept_side(end).name} of blade",
   ]
 }
 
@@ -79,6 +79,6 @@ pub spec fn end_word(end: End) -> [u8] {
   if end == :left { "left" } else { "right" }
 }
 
-spec fn is_kept_on_left(plan: Plan, end: End) -> Bool {
-  (sawn_surface(plan.placement, :left, plan.dialed).x > 0) == (end == :right)
+spec fn is_kept_on_left(recipe: Recipe, end: End) -> Bool {
+  (sawn_surface(recipe.placement, :left, recipe.dialed).x > 0) == (end == :right)
 }

@@ -169,7 +169,7 @@ fn expect_best_way(told: Instructions, said_to_need: Instructions?, wanted: Vec3
 }
 
 // Takes an end's row with no support, and its row with one.
-pub fn expect_same_shape(before: Instructions, after: Instructions) {
+pub fn expect_same_surface(before: Instructions, after: Instructions) {
   expect misfit(saw_board(before), saw_board(after)) < 1e-9
   expect after.is_face_up == before.is_face_up
   if after.is_left_of_blade == before.is_left_of_blade { expect after == before }
