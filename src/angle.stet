@@ -11,16 +11,23 @@ pub type Femtodegrees = Decimal(15)
 // Rounds to the nearest tenth, with ties going away from zero. It rounds to nine places first, so
 // that a true tie such as 11.25 still counts as one when it was computed as 11.249999999999998.
 pub fn rounded(degrees: F64) -> Degrees {
-  fine = Nanodegrees.from_float(degrees, :half_up) else panic("an angle is within a turn")
-  Degrees.from_decimal(fine, :half_up) else panic("fewer places always fit")
+  to_tenth(Nanodegrees.from_float(degrees, :half_up) else panic("an angle is within a turn"))
 }
 
 // Adds up angles exactly, drops the sign, and rounds as `rounded` does. A sum of floats would drift
 // off a tie in a long plan.
 pub fn rounded_total(angles: [Femtodegrees]) -> Degrees {
   size = angles.sum(angle => i128(angle.units)).abs()
-  nanodegrees = (size + 500_000) / 1_000_000
-  Degrees.units(Int((nanodegrees + 50_000_000) / 100_000_000))
+
+  // The total can be more than a Femtodegrees holds, so the whole degrees are set aside.
+  one_degree = Femtodegrees(1).units
+  whole = Degrees(Int(size / one_degree))
+  rest = Femtodegrees.units(Int(size % one_degree))
+  whole + to_tenth(Nanodegrees.from_decimal(rest, :half_up) else panic("fewer places always fit"))
+}
+
+fn to_tenth(angle: Nanodegrees) -> Degrees {
+  Degrees.from_decimal(angle, :half_up) else panic("fewer places always fit")
 }
 
 // Prints how large an angle is. Its direction is always given in words, and never by a sign.

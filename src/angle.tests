@@ -41,3 +41,6 @@ test "a total loses its sign, and is rounded like any angle" {
     expect rounded_total([90, -exact, -90]) == expected
   }
 }
+
+// This is far more than a Femtodegrees holds, and it rounds up to the next whole degree.
+expect rounded_total(List.filled(1000, Femtodegrees(170)) + [0.9499999995]) == 170_001
