@@ -54,10 +54,9 @@ pub fn read(plan: [u8]) -> Room {
       fail Refusal.bad_line(line_number, fault)
     }
 
-    if names.has(wall.name) { fail Refusal.bad_line(line_number, :repeated_name) }
+    if not names.add(wall.name) { fail Refusal.bad_line(line_number, :repeated_name) }
     if unit != (shared_unit else unit) { fail Refusal.bad_line(line_number, :changed_unit) }
 
-    names.add(wall.name)
     shared_unit = unit
     walls.push(wall)
   }

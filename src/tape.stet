@@ -37,8 +37,13 @@ pub fn lost_hyphen_message(example: Literal) -> LogLine {
 // lost its hyphen, that's the reason given, whatever is wrong with the others.
 pub fn read(text: Str) -> (List<Extent>, Unit) {
   unit = Unit.all.first_where(unit => text.ends_with(unit.suffix)) else fail Misread.unreadable
-  sizes = text.trim_suffix(unit.suffix).split('x').map(size => read_extent(size, unit))
-  (sizes.map(size => size else fail Misread.unreadable), unit)
+  var extents = List<Extent>(), is_readable = true
+  for size in text.trim_suffix(unit.suffix).split('x') {
+    if read_extent(size, unit) is some(extent) { extents.push(extent) } else { is_readable = false }
+  }
+
+  if not is_readable { fail Misread.unreadable }
+  (extents, unit)
 }
 
 // A size is read exactly if nine places can hold it, and is otherwise rounded.
