@@ -96,7 +96,7 @@ fn on_dial(degrees: F64) -> F64 {
 }
 
 // Returns how a saw with no limits would cut this surface, for each way to lay the board. They're
-// in the order that NOTES.md prefers them on a saw with no support.
+// in the order that README.md prefers them on a saw with no support.
 pub fn true_ways_to_cut(wanted: Vec3<F64>) -> List<Instructions> {
   var ways = List<Instructions>()
   for is_face_up in [true, false] {
