@@ -7,7 +7,7 @@
 2. I'm never given a setting that my saw can't reach. I'm told that it can't make a cut only if it
    can't dial the rounded angles, and then I get the closest setting.
 3. I'm only told to turn the board face down if no face-up setting will do.
-4. The gap that I'm quoted for each dial is the rate at which my joint would open.
+4. The gap that I'm quoted for each dial is the gap that I'd get, taken as a rate at the true cut.
 5. A joint with fewer than three sides is refused, and so is a closed room with fewer than three
    walls.
 6. Every angle is rounded to a tenth of a degree, and none reads as negative zero.
